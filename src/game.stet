@@ -1,0 +1,115 @@
+// Fruit Hopper, the game inside the cabinet. A frame's result depends only on the layout, the frame
+// before it and the joystick.
+import ./stream { Number, Stream }
+
+pub const column_count = 10
+pub const drop_height = 5
+pub const flawless_bonus = 500
+
+pub type Column = Int where 0 <= it < column_count
+
+// Rows above a basket that's on the ground.
+pub type Height = Int where 0 <= it <= drop_height
+
+pub type Stick = center | left | right | hop
+
+pub table Kind | points: Int {
+  rotten       | -200
+  cherry       | 100
+  apple        | 200
+  golden       | 500
+}
+
+pub data Fruit { kind: Kind, column: Column, height: Height }
+
+pub type Fate = caught | fell
+
+// What became of a fruit that left the air.
+pub data Outcome { fruit: Fruit, fate: Fate }
+
+pub data Layout { seed: u64, start: Column, drop_frames: List<Size> }
+
+// The game after `frame` frames. `stick` and `outcomes` are those of that frame alone.
+pub data World {
+  frame: Size = 0,
+  stick: Stick = :center,
+  basket: Column,
+  falling: List<Fruit> = [],
+  outcomes: List<Outcome> = [],
+  score: Int = 0,
+  is_flawless: Bool = true,
+  stream: Stream,
+}
+
+// A number's first digit chooses a kind of fruit, and its last digit a column.
+pub table kind_of(number: Number) -> Kind {
+  0..=19  => :rotten
+  20..=59 => :cherry
+  60..=89 => :apple
+  90..=99 => :golden
+}
+
+pub fn column_of(number: Number) -> Column { number % column_count }
+
+// It's a flaw to catch a rotten fruit, or to lose a good one.
+pub fn Outcome.is_flaw(self) -> Bool { (@fate == :caught) == (@fruit.kind == :rotten) }
+
+pub fn Outcome.points(self) -> Int {
+  if @fate == :caught { @fruit.kind.points } else { 0 }
+}
+
+// The demo ends as its last fruit reaches the ground.
+pub fn Layout.frame_count(self) -> Size { (@drop_frames.max() else 0) + drop_height }
+
+pub fn Layout.first_world(self) -> World { World { basket: @start, stream: Stream.new(@seed) } }
+
+// Plays one frame. The order of the calls here is the order in which things draw their numbers.
+pub fn Layout.next_world(self, before: World, stick: Stick) -> World uses nothing {
+  var world = World { ..before, frame: before.frame + 1, stick, outcomes: [] }
+  world.move_basket()
+  world.move_fruit()
+  if @drop_frames.has(world.frame) { world.drop_fruit() }
+  if world.frame == @frame_count() and world.is_flawless { world.score += flawless_bonus }
+  world
+}
+
+// A step against a wall goes nowhere, but still raises dust.
+fn World.move_basket(edit self) {
+  match @stick {
+    :center => return
+    :left => if @basket > 0 { @basket -= 1 }
+    :right => if @basket < column_count - 1 { @basket += 1 }
+    :hop => {}
+  }
+
+  _ = @stream.draw(@frame, if @stick == :hop { :hop_dust } else { :step_dust })
+}
+
+fn World.move_fruit(edit self) {
+  for above in replace(edit @falling, []) {
+    fruit = Fruit { ..above, height: above.height - 1 }
+    if @fate_of(fruit) is some(fate) {
+      @settle(Outcome { fruit, fate })
+    } else {
+      @falling.push(fruit)
+    }
+  }
+}
+
+// Returns none if the fruit keeps falling.
+fn World.fate_of(self, fruit: Fruit) -> Fate? {
+  reach = if @stick == :hop { 1 } else { 0 }
+  if fruit.column == @basket and fruit.height <= reach { return :caught }
+  if fruit.height == 0 { :fell } else { none }
+}
+
+fn World.settle(edit self, outcome: Outcome) {
+  @score += outcome.points()
+  if outcome.is_flaw() { @is_flawless = false }
+  @outcomes.push(outcome)
+}
+
+fn World.drop_fruit(edit self) {
+  number = @stream.draw(@frame, :drop)
+  @falling.push(Fruit { kind: kind_of(number), column: column_of(number), height: drop_height })
+}
