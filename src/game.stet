@@ -22,18 +22,24 @@ pub table Kind | points: Int {
 
 pub data Fruit { kind: Kind, column: Column, height: Height }
 
-pub type Fate = caught | fell
+pub type Period = Int where it >= 1
+
+// A bird stays at its height, and wanders once in every `period` frames.
+pub data Bird { column: Column, height: Height, period: Period }
+
+pub type Fate = caught | snatched | fell
 
 // What became of a fruit that left the air.
 pub data Outcome { fruit: Fruit, fate: Fate }
 
-pub data Layout { seed: u64, start: Column, drop_frames: List<Size> }
+pub data Layout { seed: u64, start: Column, drop_frames: List<Size>, birds: List<Bird> = [] }
 
 // The game after `frame` frames. `stick` and `outcomes` are those of that frame alone.
 pub data World {
   frame: Size = 0,
   stick: Stick = :center,
   basket: Column,
+  birds: List<Bird>,
   falling: List<Fruit> = [],
   outcomes: List<Outcome> = [],
   score: Int = 0,
@@ -61,12 +67,15 @@ pub fn Outcome.points(self) -> Int {
 // The demo ends as its last fruit reaches the ground.
 pub fn Layout.frame_count(self) -> Size { (@drop_frames.max() else 0) + drop_height }
 
-pub fn Layout.first_world(self) -> World { World { basket: @start, stream: Stream.new(@seed) } }
+pub fn Layout.first_world(self) -> World {
+  World { basket: @start, birds: @birds, stream: Stream.new(@seed) }
+}
 
 // Plays one frame. The order of the calls here is the order in which things draw their numbers.
 pub fn Layout.next_world(self, before: World, stick: Stick) -> World uses nothing {
   var world = World { ..before, frame: before.frame + 1, stick, outcomes: [] }
   world.move_basket()
+  world.move_birds()
   world.move_fruit()
   if @drop_frames.has(world.frame) { world.drop_fruit() }
   if world.frame == @frame_count() and world.is_flawless { world.score += flawless_bonus }
@@ -85,6 +94,20 @@ fn World.move_basket(edit self) {
   _ = @stream.draw(@frame, if @stick == :hop { :hop_dust } else { :step_dust })
 }
 
+// A bird that's startled in a frame when it was going to wander does both.
+fn World.move_birds(edit self) {
+  for index, edit bird in @birds {
+    if @stick == :hop and bird.column == @basket {
+      bird.flap(@stream.draw(@frame, :startled_bird(index)))
+    }
+
+    if @frame % bird.period == 0 { bird.flap(@stream.draw(@frame, :wandering_bird(index))) }
+  }
+}
+
+// Moves one column toward the number's column.
+fn Bird.flap(edit self, number: Number) { @column += (column_of(number) - @column).sign() }
+
 fn World.move_fruit(edit self) {
   for above in replace(edit @falling, []) {
     fruit = Fruit { ..above, height: above.height - 1 }
@@ -98,6 +121,10 @@ fn World.move_fruit(edit self) {
 
 // Returns none if the fruit keeps falling.
 fn World.fate_of(self, fruit: Fruit) -> Fate? {
+  if @birds.any(bird => bird.column == fruit.column and bird.height == fruit.height) {
+    return :snatched
+  }
+
   reach = if @stick == :hop { 1 } else { 0 }
   if fruit.column == @basket and fruit.height <= reach { return :caught }
   if fruit.height == 0 { :fell } else { none }

@@ -1,4 +1,4 @@
-import ./stream { Draw }
+import ./stream { Draw, number_at }
 
 // This seed's numbers begin 04 94 58 81 99 02.
 const one_drop = Layout { seed: 36270, start: 4, drop_frames: [3] }
@@ -55,4 +55,88 @@ test "losing a good fruit forfeits the bonus, but dodging a rotten one doesn't" 
 test "every fruit has left the air when the demo ends" (seed: u64, sticks: List<Stick>) {
   layout = Layout { seed, start: 4, drop_frames: [9, 1, 2] }
   expect layout.frame_count() == 14 and play(layout, sticks, 14).falling.is_empty()
+}
+
+test "a wandering bird takes a number, and flaps one column toward it" {
+  layout = Layout { ..one_drop, birds: [Bird { column: 7, height: 3, period: 2 }] }
+  expect play(layout, [], 1).birds[0].column == 7
+
+  world = play(layout, [], 3)
+  expect world.birds[0].column == 6 and world.falling[0].kind == :golden
+  expect world.stream.draws.map(draw => draw.user) == [:wandering_bird(0), :drop]
+}
+
+test "only a hop right under a bird startles it" {
+  layout = Layout { ..one_drop, birds: [Bird { column: 5, height: 3, period: 3 }] }
+  expect play(layout, [:hop, :right, :hop], 3).stream.draws.map(draw => draw.user)
+    == [:hop_dust, :step_dust, :hop_dust, :startled_bird(0), :wandering_bird(0), :drop]
+}
+
+test "a bird snatches a fruit that it touches, which is a flaw unless that's rotten" {
+  layout = Layout { ..one_drop, birds: [Bird { column: 4, height: 3, period: 99 }] }
+  rotten = play(layout, [], 5)
+  expect rotten.outcomes[0].fate == :snatched and rotten.is_flawless
+
+  golden = play(layout, [:left, :center, :center, :right], 5)
+  expect golden.outcomes[0].fate == :snatched and not golden.is_flawless and golden.score == 0
+}
+
+// A plain version of the rules. It follows the basket and the birds through the whole demo first,
+// and then each fruit by itself. Returns the score and how many numbers were drawn.
+fn model(layout: Layout, sticks: [Stick]) -> (Int, Int) {
+  var drawn = 0, basket = Int(layout.start), birds = layout.birds.map(bird => Int(bird.column))
+  var places: List<(Int, List<Int>)> = [(basket, birds)], drops = List<(Int, Int)>()
+  for frame in 1..=sticks.size {
+    stick = sticks[frame - 1]
+    if stick == :left { basket = max(basket - 1, 0) }
+    if stick == :right { basket = min(basket + 1, 9) }
+    if stick != :center { drawn += 1 }
+    for index, bird in layout.birds {
+      for is_drawing in [stick == :hop and birds[index] == basket, frame % bird.period == 0] {
+        if not is_drawing { continue }
+        goal = number_at(layout.seed, drawn) % 10
+        drawn += 1
+        birds[index] = goal.clamp(birds[index] - 1, birds[index] + 1)
+      }
+    }
+
+    if layout.drop_frames.has(frame) {
+      drops.push((frame, number_at(layout.seed, drawn)))
+      drawn += 1
+    }
+
+    places.push((basket, birds))
+  }
+
+  var score = 0, bonus = 500
+  for (frame, number) in drops {
+    column = number % 10
+    is_snatched = any index in 0..birds.size {
+      places[frame + 5 - layout.birds[index].height].1[index] == column
+    }
+
+    is_met =
+      places[frame + 5].0 == column or (places[frame + 4].0 == column and sticks[frame + 3] == :hop)
+    is_caught = is_met and not is_snatched
+    if is_caught {
+      score += [-200, -200, 100, 100, 100, 100, 200, 200, 200, 500][number / 10]
+    }
+
+    if is_caught != (number >= 20) { bonus = 0 }
+  }
+
+  (score + bonus, drawn)
+}
+
+test "the game agrees with a plain version" (seed: u64, start: Column, sticks: [Stick; 20]) {
+  layout = Layout {
+    seed,
+    start,
+    drop_frames: each([2], [1, 2, 6, 9, 15]),
+    birds: [Bird { column: 3, height: 2, period: 3 }, Bird { column: 5, height: 4, period: 2 }],
+  }
+
+  frames = layout.frame_count()
+  world = play(layout, sticks, frames)
+  expect (world.score, world.stream.draws.size) == model(layout, sticks[..frames])
 }
