@@ -11,7 +11,12 @@ pub type Column = Int where 0 <= it < column_count
 // Rows above a basket that's on the ground.
 pub type Height = Int where 0 <= it <= drop_height
 
-pub type Stick = center | left | right | hop
+pub table Stick | letter: Char {
+  center        | '.'
+  left          | '<'
+  right         | '>'
+  hop           | '^'
+}
 
 pub table Kind | points: Int {
   rotten       | -200

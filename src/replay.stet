@@ -1,0 +1,63 @@
+// A script, with every frame that it leads to.
+import ./game { Layout, Stick, World }
+
+// `worlds[n]` is the game after n frames, so `script[n]` leads from `worlds[n]` to `worlds[n + 1]`.
+pub type Replay {
+  pub readonly layout: Layout,
+  pub readonly script: List<Stick>,
+  pub readonly worlds: List<World>,
+}
+  claim @script.size == @layout.frame_count() and @worlds.size == @script.size + 1
+
+  // Every frame is what the game makes of the script, so none can be stale or made up.
+  claim @worlds[0] == @layout.first_world()
+  claim every at, stick in @script { @worlds[at + 1] == @layout.next_world(@worlds[at], stick) }
+
+pub fn Replay.new(layout: Layout, script: [Stick]) -> Replay {
+  require script.size == layout.frame_count()
+  claim result.layout == layout and result.script == script
+
+  var worlds: List<World> = [layout.first_world()]
+  for stick in script {
+    worlds.push(layout.next_world(worlds[worlds.size - 1], stick))
+  }
+
+  Replay { layout, script, worlds }
+}
+
+// The demo with nobody at the joystick.
+pub fn Replay.idle(layout: Layout) -> Replay {
+  Replay.new(layout, List.filled(layout.frame_count(), Stick.center))
+}
+
+// Returns none unless there's exactly one of the sticks' letters for each frame.
+pub fn Replay.from_letters(layout: Layout, letters: Str) -> Replay? {
+  var script = List<Stick>()
+  for letter in letters.chars {
+    script.push(try Stick.all.first_where(stick => stick.letter == letter))
+  }
+
+  if script.size == layout.frame_count() { Replay.new(layout, script) } else { none }
+}
+
+pub fn Replay.letters(self) -> Text { @script.map(stick => "{stick.letter}").join("") }
+
+pub fn Replay.last_world(self) -> read World { @worlds[@script.size] }
+
+pub fn Replay.score(self) -> Int { @last_world().score }
+
+// Two scripts that begin alike play alike until they differ.
+pub proof fn same_start_same_frames(a: Replay, b: Replay, frames: Size) {
+  require a.layout == b.layout and frames <= a.script.size
+  require a.script[..frames] == b.script[..frames]
+  claim a.worlds[..frames + 1] == b.worlds[..frames + 1]
+
+  if frames > 0 { same_start_same_frames(a, b, frames - 1) }
+}
+
+pub proof fn same_script_same_score(a: Replay, b: Replay) {
+  require a.layout == b.layout and a.script == b.script
+  claim a.score() == b.score()
+
+  same_start_same_frames(a, b, a.script.size)
+}
