@@ -1,6 +1,6 @@
 // Fruit Hopper, the game inside the cabinet. A frame's result depends only on the layout, the frame
 // before it and the joystick.
-import ./stream { Number, Stream }
+import ./stream { Draw, Number, Stream }
 
 pub const column_count = 10
 pub const drop_height = 5
@@ -78,6 +78,22 @@ pub fn Layout.first_world(self) -> World {
 
 // Plays one frame. The order of the calls here is the order in which things draw their numbers.
 pub fn Layout.next_world(self, before: World, stick: Stick) -> World uses nothing {
+  claim result.frame == before.frame + 1
+  claim result.stream.continues(before.stream, result.frame)
+
+  // Every action uses up a number, and that's the frame's first.
+  claim if stick != :center {
+    result.stream.draws.get(before.stream.draws.size)
+      is some(Draw { user: :step_dust | :hop_dust, .. })
+  }
+
+  // The fruit that drops is the one that its recorded number stands for.
+  claim if @drop_frames.has(result.frame) {
+    result.stream.draws.last() is some(Draw { number, user: :drop, .. })
+      and result.falling.last()
+        == Fruit { kind: kind_of(number), column: column_of(number), height: drop_height }
+  }
+
   var world = World { ..before, frame: before.frame + 1, stick, outcomes: [] }
   world.move_basket()
   world.move_birds()
@@ -102,6 +118,8 @@ fn World.move_basket(edit self) {
 // A bird that's startled in a frame when it was going to wander does both.
 fn World.move_birds(edit self) {
   for index, edit bird in @birds {
+    invariant @stream.continues(old @stream, @frame)
+
     if @stick == :hop and bird.column == @basket {
       bird.flap(@stream.draw(@frame, :startled_bird(index)))
     }

@@ -13,6 +13,10 @@ pub type Replay {
   claim @worlds[0] == @layout.first_world()
   claim every at, stick in @script { @worlds[at + 1] == @layout.next_world(@worlds[at], stick) }
 
+  // Each frame only adds to the record of draws, and marks what it adds with its own number.
+  claim every at, world in @worlds { world.frame == at }
+  claim every at in 0..@script.size { @worlds[at + 1].stream.continues(@worlds[at].stream, at + 1) }
+
 pub fn Replay.new(layout: Layout, script: [Stick]) -> Replay {
   require script.size == layout.frame_count()
   claim result.layout == layout and result.script == script
@@ -60,4 +64,17 @@ pub proof fn same_script_same_score(a: Replay, b: Replay) {
   claim a.score() == b.score()
 
   same_start_same_frames(a, b, a.script.size)
+}
+
+// Whatever the script, each frame's draws come from the layout's list, and none of them is missing
+// from a later frame's record.
+pub proof fn no_draw_is_lost(replay: Replay, earlier: Size, later: Size) {
+  require earlier <= later <= replay.script.size
+  claim replay.worlds[later].stream.seed == replay.layout.seed
+  claim replay.worlds[later].stream.draws.size >= replay.worlds[earlier].stream.draws.size
+  claim every position, draw in replay.worlds[earlier].stream.draws {
+    replay.worlds[later].stream.draws[position] == draw
+  }
+
+  if later > 0 { no_draw_is_lost(replay, min(earlier, later - 1), later - 1) }
 }

@@ -24,6 +24,14 @@ pub fn Stream.draw(edit self, frame: Size, user: User) -> Number {
   number
 }
 
+// Whether this stream is `earlier` with nothing but draws from this frame added.
+pub spec fn Stream.continues(self, earlier: Stream, frame: Size) -> Bool {
+  @seed == earlier.seed
+    and @draws.size >= earlier.draws.size
+    and @draws[..earlier.draws.size] == earlier.draws
+    and every position in earlier.draws.size..@draws.size { @draws[position].frame == frame }
+}
+
 // Looks at any number in a seed's list without drawing it. This is SplitMix64's mixer, and every
 // recorded run depends on its exact results.
 pub fn number_at(seed: u64, position: Size) -> Number {
