@@ -1,0 +1,54 @@
+// What each key does.
+import extra/term_ui as ui
+import extra/tui { Key }
+import ./app { App }
+import ./game { Stick }
+import ./stages { stages }
+
+table joystick_key(stick: Stick) -> Char {
+  :left   => 'a'
+  :right  => 'd'
+  :hop    => 'w'
+  :center => 's'
+}
+
+// A notice lasts until the next key that does something.
+fn is_pressed(edit app: App, key: Key) -> Bool {
+  if not ui.is_pressed(key) { return false }
+  app.notice.clear()
+  true
+}
+
+pub fn handle(edit app: App) {
+  handle_moves(edit app)
+  handle_edits(edit app)
+  if is_pressed(edit app, :char('q')) { ui.quit() }
+}
+
+fn handle_moves(edit app: App) {
+  if is_pressed(edit app, :left) { app.step(-1) }
+  if is_pressed(edit app, :right) { app.step(1) }
+  if is_pressed(edit app, :up) { app.go_to_previous_drop() }
+  if is_pressed(edit app, :down) { app.go_to_next_drop() }
+  if is_pressed(edit app, :home) { app.go_to(0) }
+  if is_pressed(edit app, :end) { app.go_to(app.shown().replay.script.size) }
+  for index in 0..stages.size {
+    if is_pressed(edit app, :char(Char('1' + u8(index)))) { app.choose_stage(index) }
+  }
+}
+
+fn handle_edits(edit app: App) {
+  // The letters that a script is shown in work too, so a run can be typed in as it's written.
+  for stick in Stick.all {
+    for key in [joystick_key(stick), stick.letter] {
+      if is_pressed(edit app, :char(key)) { app.apply(:set(stick)) }
+    }
+  }
+
+  if is_pressed(edit app, :backspace) { app.rub_out() }
+  if is_pressed(edit app, :char('i')) { app.apply(:insert) }
+  if is_pressed(edit app, :char('x')) { app.apply(:remove) }
+  if is_pressed(edit app, :char('c')) { app.apply(:clear_rest) }
+  if is_pressed(edit app, :char('u')) { app.undo() }
+  if is_pressed(edit app, :char('r')) { app.redo() }
+}
