@@ -112,9 +112,8 @@ fn draw_outcome(edit frame: Frame, outcome: Outcome) {
   row = basket_row - outcome.fruit.height
   match outcome.fate {
     :caught => {
-      points = "{if outcome.points() > 0 { "+" } else { "" }}{outcome.points()}"
       glow(edit frame, left + 1, row, art.mark, art.style)
-      glow(edit frame, left - 1, row - 1, points, art.style)
+      glow(edit frame, left - 1, row - 1, look.signed(outcome.points()), art.style)
     }
     :snatched => glow(edit frame, left + 1, row, art.mark, art.style)
     :fell => glow(edit frame, left, feet_row, "_*_", art.style)

@@ -27,6 +27,10 @@ pub table Species | body: Str | style: Style {
 
 pub fn species(bird: Size) -> Species { Species.all[bird] }
 
+pub fn signed(points: Int) -> Text {
+  if points > 0 { "+{points}" } else { "{points}" }
+}
+
 pub fn put_centered(edit frame: Frame, row: Int, text: Str, style: Style) {
   frame.put((frame.columns - text.char_count()) / 2, row, text, style)
 }

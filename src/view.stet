@@ -5,6 +5,7 @@ import ./app { App }
 import ./cabinet
 import ./keys
 import ./look
+import ./number_list
 
 const width = 80
 const height = 24
@@ -41,6 +42,10 @@ fn screen(app: App) -> Frame {
     editor.replay.script.size,
   )
   frame.put_frame(0, 1, machine)
+
+  var numbers = Frame.new((number_list.width, number_list.height))
+  number_list.draw(edit numbers, editor)
+  frame.put_frame(width - number_list.width, 1, numbers)
 
   frame.put(1, height - 4, app.notice, look.strong)
   frame.put(1, height - 3, stage.hint, look.plain)
