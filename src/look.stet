@@ -7,6 +7,7 @@ pub const plain = Style {}
 pub const faint = Style { dim: true }
 pub const strong = Style { bold: true }
 pub const gold = Style { color: :yellow, bold: true }
+pub const good = Style { color: :green, bold: true }
 pub const bad = Style { color: :red, bold: true }
 
 // A sprite is three cells wide, and a mark is one.

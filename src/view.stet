@@ -6,6 +6,7 @@ import ./cabinet
 import ./keys
 import ./look
 import ./number_list
+import ./timeline
 
 const width = 80
 const height = 24
@@ -34,23 +35,29 @@ fn screen(app: App) -> Frame {
   var frame = Frame.new((width, height))
   frame.put(1, 0, "THE PERFECT ATTRACT MODE", look.strong)
 
-  var machine = Frame.new((cabinet.width, cabinet.height))
-  cabinet.draw(
-    edit machine,
-    "FRUIT HOPPER · {stage.name}",
-    editor.world(),
-    editor.replay.script.size,
-  )
-  frame.put_frame(0, 1, machine)
+  title = "FRUIT HOPPER · {stage.name}"
+  place(edit frame, (0, 1), (cabinet.width, cabinet.height), (edit panel) => {
+    cabinet.draw(edit panel, title, editor.world(), editor.replay.script.size)
+  })
 
-  var numbers = Frame.new((number_list.width, number_list.height))
-  number_list.draw(edit numbers, editor)
-  frame.put_frame(width - number_list.width, 1, numbers)
+  place(edit frame, (0, 13), (timeline.width, timeline.height), (edit panel) => {
+    timeline.draw(edit panel, editor)
+  })
+
+  place(edit frame, (44, 1), (number_list.width, number_list.height), (edit panel) => {
+    number_list.draw(edit panel, editor)
+  })
 
   frame.put(1, height - 4, app.notice, look.strong)
   frame.put(1, height - 3, stage.hint, look.plain)
   for index, row in key_rows { draw_keys(edit frame, height - 2 + index, row) }
   frame
+}
+
+fn place(edit frame: Frame, corner: (Size, Size), size: (Int, Int), draw: fn(edit Frame)) {
+  var panel = Frame.new(size)
+  draw(edit panel)
+  frame.put_frame(corner.0, corner.1, panel)
 }
 
 fn draw_keys(edit frame: Frame, row: Int, labels: [(Str, Str)]) {
