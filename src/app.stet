@@ -55,6 +55,11 @@ pub fn App.rub_out(edit self) {
   @step(-1)
 }
 
+pub fn App.restore_best(edit self) {
+  @editors[@stage_index].restore_best()
+  @notice = "This is your best script."
+}
+
 pub fn App.undo(edit self) {
   if not @editors[@stage_index].undo() { @notice = "There's nothing to undo." }
 }

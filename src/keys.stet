@@ -49,6 +49,7 @@ fn handle_edits(edit app: App) {
   if is_pressed(edit app, :char('i')) { app.apply(:insert) }
   if is_pressed(edit app, :char('x')) { app.apply(:remove) }
   if is_pressed(edit app, :char('c')) { app.apply(:clear_rest) }
+  if is_pressed(edit app, :char('b')) { app.restore_best() }
   if is_pressed(edit app, :char('u')) { app.undo() }
   if is_pressed(edit app, :char('r')) { app.redo() }
 }

@@ -20,6 +20,13 @@ fn Stage.new(name: Str, hint: Str, layout: Layout, recordings: [Str]) -> Stage {
   Stage { name, hint, layout, targets }
 }
 
+// A run earns a star for each target that it equals or beats.
+pub fn Stage.stars_for(self, run: Replay) -> Size {
+  @targets.count(target => run.score() >= target.score())
+}
+
+pub fn Stage.top_target(self) -> read Replay { @targets[@targets.size - 1] }
+
 // A script on this stage that's the same as a target's recording gets that target's score.
 pub proof fn targets_can_be_reached(stage: Stage, star: Size, attempt: Replay) {
   require star < stage.targets.size
@@ -32,7 +39,7 @@ pub proof fn targets_can_be_reached(stage: Stage, star: Size, attempt: Replay) {
 pub const stages: List<Stage> = [
   Stage(
     "One Bad Apple",
-    "The drop is about to draw 04, a rotten fruit. Hop, and let the dust have it.",
+    "Left alone, the drop draws 04, a rotten fruit. Hop, and the dust takes it.",
     Layout { seed: 36270, start: 4, drop_frames: [3] },
     ["...>....", "<<<.....", "^......."],
   ),

@@ -70,7 +70,7 @@ fn endings_that_reach(layout: Layout, goal: Int) -> List<World> {
 test "no script beats a stage's top target, and only a flawless one equals it" {
   set_time_limit(120s)
   for stage in stages {
-    top = stage.targets[2].score()
+    top = stage.top_target().score()
     endings = endings_that_reach(stage.layout, top)
     expect not endings.is_empty()
     expect endings.all(world => world.score == top and world.is_flawless)

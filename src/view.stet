@@ -1,11 +1,14 @@
 // Lays out the panels on the screen.
 import extra/term_ui as ui
-import extra/tui { Frame }
+import extra/tui { Frame, Style }
 import ./app { App }
 import ./cabinet
+import ./commentary
 import ./keys
 import ./look
 import ./number_list
+import ./scoreboard
+import ./stages { stages }
 import ./timeline
 
 const width = 80
@@ -13,7 +16,15 @@ const height = 24
 
 const key_rows = [
   [("a", "left"), ("d", "right"), ("w", "hop"), ("s", "rest"), ("←→", "step"), ("↑↓", "drops")],
-  [("u", "undo"), ("r", "redo"), ("i", "insert"), ("x", "delete"), ("1-8", "stage"), ("q", "quit")],
+  [
+    ("u", "undo"),
+    ("r", "redo"),
+    ("i", "insert"),
+    ("x", "delete"),
+    ("b", "best"),
+    ("1-8", "stage"),
+    ("q", "quit"),
+  ],
 ]
 
 // This runs again after every key or timer, so the state only changes inside a handler.
@@ -33,25 +44,51 @@ fn screen(app: App) -> Frame {
   stage = app.stage()
   editor = app.shown()
   var frame = Frame.new((width, height))
-  frame.put(1, 0, "THE PERFECT ATTRACT MODE", look.strong)
+  draw_header(edit frame, app)
 
   title = "FRUIT HOPPER · {stage.name}"
   place(edit frame, (0, 1), (cabinet.width, cabinet.height), (edit panel) => {
     cabinet.draw(edit panel, title, editor.world(), editor.replay.script.size)
   })
 
+  place(edit frame, (0, 12), (scoreboard.width, 1), (edit panel) => {
+    scoreboard.draw_crowd(edit panel, stage, editor.world())
+  })
+
   place(edit frame, (0, 13), (timeline.width, timeline.height), (edit panel) => {
     timeline.draw(edit panel, editor)
+  })
+
+  place(edit frame, (0, 18), (scoreboard.width, scoreboard.height), (edit panel) => {
+    scoreboard.draw(edit panel, stage, "your script", editor.replay, editor.best)
   })
 
   place(edit frame, (44, 1), (number_list.width, number_list.height), (edit panel) => {
     number_list.draw(edit panel, editor)
   })
 
-  frame.put(1, height - 4, app.notice, look.strong)
+  frame.put(1, height - 4, status(app), look.strong)
   frame.put(1, height - 3, stage.hint, look.plain)
   for index, row in key_rows { draw_keys(edit frame, height - 2 + index, row) }
   frame
+}
+
+fn draw_header(edit frame: Frame, app: App) {
+  frame.put(1, 0, "THE PERFECT ATTRACT MODE", look.strong)
+  for index, stage in stages {
+    best = app.editors[index].best
+    style = if stage.stars_for(best) > 0 { look.gold } else { look.plain }
+    badge = scoreboard.badge(index, stage, best)
+    column = width - (stages.size - index) * 6
+    frame.put(column, 0, " {badge} ", Style { ..style, reverse: index == app.stage_index })
+  }
+}
+
+fn status(app: App) -> Text {
+  editor = app.shown()
+  if not app.notice.is_empty() { return app.notice }
+  if editor.is_at_end() { return commentary.on_ending(app.stage(), editor.replay) }
+  commentary.on_frame(editor.world())
 }
 
 fn place(edit frame: Frame, corner: (Size, Size), size: (Int, Int), draw: fn(edit Frame)) {
