@@ -3,10 +3,15 @@ import ./editor { Edit, Editor }
 import ./replay { Replay }
 import ./stages { Stage, stages }
 
+// A target's recorded run, which she can step through but not change.
+pub data Screening { star: Size, viewer: Editor }
+
 pub type App {
   // One for each stage.
   pub readonly editors: List<Editor>,
   pub readonly stage_index: Size = 0,
+  pub readonly screening: Screening? = none,
+  pub is_playing: Bool = false,
   // The answer to the last key, if it needs one.
   pub notice: Text = "",
 }
@@ -17,15 +22,24 @@ pub fn App.new() -> App {
 
 pub fn App.stage(self) -> read Stage { stages[@stage_index] }
 
-pub fn App.shown(self) -> read Editor { @editors[@stage_index] }
+pub fn App.shown(self) -> read Editor {
+  if @screening is some(screening) { screening.viewer } else { @editors[@stage_index] }
+}
 
 pub fn App.choose_stage(edit self, index: Size) {
   require index < stages.size
 
   @stage_index = index
+  @screening = none
 }
 
-pub fn App.go_to(edit self, frame: Int) { @editors[@stage_index].go_to(frame) }
+pub fn App.go_to(edit self, frame: Int) {
+  if edit @screening is some(screening) {
+    screening.viewer.go_to(frame)
+  } else {
+    @editors[@stage_index].go_to(frame)
+  }
+}
 
 pub fn App.step(edit self, frames: Int) { @go_to(@shown().cursor + frames) }
 
@@ -42,28 +56,71 @@ pub fn App.go_to_previous_drop(edit self) {
   @go_to(if earlier.max() is some(frame) { frame - 1 } else { 0 })
 }
 
+pub fn App.play_or_pause(edit self) {
+  @is_playing = not @is_playing
+  if @is_playing and @shown().is_at_end() { @go_to(0) }
+}
+
+pub fn App.play_frame(edit self) {
+  @step(1)
+  if @shown().is_at_end() { @is_playing = false }
+}
+
+// Begins with the first target that she hasn't reached, so as not to give away the harder ones.
+// After the top target it returns to her own script.
+pub fn App.watch_next_target(edit self) {
+  targets = @stage().targets
+  star = if @screening is some(screening) {
+    screening.star + 1
+  } else {
+    min(@stage().stars_for(@editors[@stage_index].best), targets.size - 1)
+  }
+
+  @screening = targets.get(star).map(target => Screening { star, viewer: Editor.new(target) })
+  @is_playing = @screening is not none
+}
+
+pub fn App.stop_watching(edit self) { @screening = none }
+
+// Calls `change` on her script, unless that's hidden behind a recorded run. It returns the notice.
+fn App.edit_script(edit self, change: fn(edit Editor) -> Text) {
+  @notice = if @screening is none {
+    change(edit @editors[@stage_index])
+  } else {
+    "This is a recorded run. Press Esc to return to your script."
+  }
+}
+
 pub fn App.apply(edit self, change: Edit) {
-  if @shown().is_at_end() { @notice = "The demo is over. Step back to change it." }
-  @editors[@stage_index].apply(change)
+  @edit_script((edit editor) => {
+    if editor.is_at_end() { return "The demo is over. Step back to change it." }
+    editor.apply(change)
+    ""
+  })
 }
 
 // Takes back the frame that was just played, and centers its stick.
 pub fn App.rub_out(edit self) {
-  if @shown().cursor == 0 { return }
-  @step(-1)
-  @apply(:set(:center))
-  @step(-1)
+  @edit_script((edit editor) => {
+    if editor.cursor == 0 { return "No frame has been played yet." }
+    editor.go_to(editor.cursor - 1)
+    editor.apply(:set(:center))
+    editor.go_to(editor.cursor - 1)
+    ""
+  })
 }
 
 pub fn App.restore_best(edit self) {
-  @editors[@stage_index].restore_best()
-  @notice = "This is your best script."
+  @edit_script((edit editor) => {
+    editor.restore_best()
+    "This is your best script."
+  })
 }
 
 pub fn App.undo(edit self) {
-  if not @editors[@stage_index].undo() { @notice = "There's nothing to undo." }
+  @edit_script((edit editor) => if editor.undo() { "" } else { "There's nothing to undo." })
 }
 
 pub fn App.redo(edit self) {
-  if not @editors[@stage_index].redo() { @notice = "There's nothing to redo." }
+  @edit_script((edit editor) => if editor.redo() { "" } else { "There's nothing to redo." })
 }

@@ -5,6 +5,8 @@ import ./app { App }
 import ./game { Stick }
 import ./stages { stages }
 
+const frame_time = 200ms
+
 table joystick_key(stick: Stick) -> Char {
   :left   => 'a'
   :right  => 'd'
@@ -12,17 +14,30 @@ table joystick_key(stick: Stick) -> Char {
   :center => 's'
 }
 
-// A notice lasts until the next key that does something.
+// Any key that does something also pauses the playback and clears the notice.
 fn is_pressed(edit app: App, key: Key) -> Bool {
   if not ui.is_pressed(key) { return false }
+  app.is_playing = false
   app.notice.clear()
   true
 }
 
 pub fn handle(edit app: App) {
+  handle_playback(edit app)
   handle_moves(edit app)
   handle_edits(edit app)
   if is_pressed(edit app, :char('q')) { ui.quit() }
+}
+
+fn handle_playback(edit app: App) {
+  if ui.is_pressed(:char(' ')) {
+    app.notice.clear()
+    app.play_or_pause()
+  }
+
+  if is_pressed(edit app, :char('t')) { app.watch_next_target() }
+  if is_pressed(edit app, :escape) { app.stop_watching() }
+  if app.is_playing and ui.every("playback", frame_time) { app.play_frame() }
 }
 
 fn handle_moves(edit app: App) {

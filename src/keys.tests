@@ -1,4 +1,4 @@
-import ./player { down, end, home, left, right, screen_after, script_after, up }
+import ./player { Player, down, end, escape, home, left, right, screen_after, script_after, up }
 
 test "a joystick key sets the next frame and plays it" {
   expect script_after("adsw") == ("<>.^....", 4)
@@ -38,4 +38,37 @@ test "a key that can't work says why, until the next key" {
   expect screen_after("{end}w").contains("The demo is over")
   expect screen_after("u").contains("nothing to undo")
   expect not screen_after("u{right}").contains("nothing to undo")
+}
+
+test "Space plays to the end, and from there plays again from the start" {
+  var player = Player.new()
+  _ = player.press(" ")
+  expect player.wait(600ms).contains("FRAME 03/08")
+  expect player.wait(5s).contains("FRAME 08/08") and not player.app.is_playing
+  expect player.press(" ").contains("FRAME 00/08") and player.app.is_playing
+}
+
+test "Space or any other key pauses" {
+  var player = Player.new()
+  _ = player.press(" ")
+  _ = player.wait(400ms)
+  _ = player.press(each(" ", "u", "1"))
+  expect player.wait(2s).contains("FRAME 02/08")
+}
+
+test "t shows each recorded run from the first that she hasn't matched" {
+  expect ["t", "tt", "ttt", "tttt"].map(keys => script_after(keys).0)
+    == ["...>....", "<<<.....", "^.......", "........"]
+  expect script_after("sssat").0 == "<<<....."
+  expect script_after("wt").0 == "^......."
+}
+
+test "watching a recorded run earns nothing, and leaves her script alone" {
+  var player = Player.new()
+  _ = player.press("a")
+  before = player.app.editors
+  _ = player.press("ttt")
+  expect player.wait(3s).contains("SCORE 1000")
+  expect player.press(left + each("w", "\x7f", "i", "x", "c", "b", "u", "r")).contains("Press Esc")
+  expect player.press(escape).contains("FRAME 01/08") and player.app.editors == before
 }

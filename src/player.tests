@@ -8,6 +8,7 @@ pub const down = "\x1b[B"
 pub const right = "\x1b[C"
 pub const left = "\x1b[D"
 pub const home = "\x1b[H"
+pub const escape = "\x1b"
 pub const end = "\x1b[F"
 
 pub data Player { app: App, session: ui.Session }
@@ -21,6 +22,16 @@ pub fn Player.press(edit self, keys: Str) -> Text {
   @session.send_keys(keys)
   frame = @session.render((edit provider) => with ui.View = edit provider { view.show(edit @app) })
   frame.text()
+}
+
+// Lets time pass, a tenth of a second at a time.
+pub fn Player.wait(edit self, time: Duration) -> Text {
+  for _ in 0..time.ms() / 100 {
+    @session.advance(100ms)
+    _ = @press("")
+  }
+
+  @press("")
 }
 
 pub fn screen_after(keys: Str) -> Text {

@@ -15,16 +15,8 @@ const width = 80
 const height = 24
 
 const key_rows = [
-  [("a", "left"), ("d", "right"), ("w", "hop"), ("s", "rest"), ("←→", "step"), ("↑↓", "drops")],
-  [
-    ("u", "undo"),
-    ("r", "redo"),
-    ("i", "insert"),
-    ("x", "delete"),
-    ("b", "best"),
-    ("1-8", "stage"),
-    ("q", "quit"),
-  ],
+  "a:left d:right w:hop s:rest ←→:step ↑↓:drops Space:play 1-8:stage",
+  "u:undo r:redo i:insert x:delete c:clear b:best t:target q:quit",
 ]
 
 // This runs again after every key or timer, so the state only changes inside a handler.
@@ -60,7 +52,8 @@ fn screen(app: App) -> Frame {
   })
 
   place(edit frame, (0, 18), (scoreboard.width, scoreboard.height), (edit panel) => {
-    scoreboard.draw(edit panel, stage, "your script", editor.replay, editor.best)
+    name = if app.screening is none { "your script" } else { "recording" }
+    scoreboard.draw(edit panel, stage, name, editor.replay, app.editors[app.stage_index].best)
   })
 
   place(edit frame, (44, 1), (number_list.width, number_list.height), (edit panel) => {
@@ -68,7 +61,18 @@ fn screen(app: App) -> Frame {
   })
 
   frame.put(1, height - 4, status(app), look.strong)
-  frame.put(1, height - 3, stage.hint, look.plain)
+  if app.screening is some(screening) {
+    stars = "★".repeat(screening.star + 1)
+    frame.put(
+      1,
+      height - 3,
+      "This is the recorded run for {stars}. Esc returns to your script.",
+      look.gold,
+    )
+  } else {
+    frame.put(1, height - 3, stage.hint, look.plain)
+  }
+
   for index, row in key_rows { draw_keys(edit frame, height - 2 + index, row) }
   frame
 }
@@ -97,9 +101,10 @@ fn place(edit frame: Frame, corner: (Size, Size), size: (Int, Int), draw: fn(edi
   frame.put_frame(corner.0, corner.1, panel)
 }
 
-fn draw_keys(edit frame: Frame, row: Int, labels: [(Str, Str)]) {
+fn draw_keys(edit frame: Frame, row: Int, labels: Str) {
   frame.put(0, row, " ", look.plain)
-  for (key, action) in labels {
+  for label in labels.words() {
+    (key, some(action)) = label.cut(':') else panic("a key has no action")
     frame.append(key, look.strong)
     frame.append(" {action}  ", look.faint)
   }

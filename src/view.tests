@@ -50,3 +50,25 @@ test "a perfect demo draws a full crowd, and an idle one nobody" {
   expect screen_after("w{end}").count(`\o/`) == 9
   expect screen_after(end).lines()[12][..43].is_blank()
 }
+
+test "no key lowers a best score, and only undo, redo and b change earlier frames" (
+  choices: List<u8>,
+) {
+  var player = Player.new()
+  _ = player.press("")
+  for choice in choices {
+    events = player.session.active_events().filter(event => event != :key(:char('q'), :plain))
+    event = events[choice % events.size]
+    before = player.app.editors
+    player.session.send_event(event)
+    _ = player.press("")
+
+    for index, editor in player.app.editors {
+      expect editor.best.score() >= before[index].best.score()
+      if event is not :key(:char('u' | 'r' | 'b'), _) {
+        kept = min(editor.cursor, before[index].cursor) + 1
+        expect editor.replay.worlds[..kept] == before[index].replay.worlds[..kept]
+      }
+    }
+  }
+}
