@@ -12,6 +12,7 @@ pub type App {
   pub readonly stage_index: Size = 0,
   pub readonly screening: Screening? = none,
   pub is_playing: Bool = false,
+  pub is_help_open: Bool = false,
   // The answer to the last key, if it needs one.
   pub notice: Text = "",
 }

@@ -26,6 +26,7 @@ pub fn handle(edit app: App) {
   handle_playback(edit app)
   handle_moves(edit app)
   handle_edits(edit app)
+  if is_pressed(edit app, :char('?')) { app.is_help_open = true }
   if is_pressed(edit app, :char('q')) { ui.quit() }
 }
 

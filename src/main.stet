@@ -31,6 +31,7 @@ fn run_on_screen(edit app: App) -> ui.Ending {
 fn main() -> u8 {
   _ = cli.read<Options>("attract") catch e { return cli.report(e) }
   var app = App.new()
+  app.is_help_open = true
   ending = run_on_screen(edit app) catch e {
     return io.report(1, "attract: can't use the terminal: {e}")
   }

@@ -4,6 +4,7 @@ import extra/tui { Frame, Style }
 import ./app { App }
 import ./cabinet
 import ./commentary
+import ./help
 import ./keys
 import ./look
 import ./number_list
@@ -16,7 +17,7 @@ const height = 24
 
 const key_rows = [
   "a:left d:right w:hop s:rest ←→:step ↑↓:drops Space:play 1-8:stage",
-  "u:undo r:redo i:insert x:delete c:clear b:best t:target q:quit",
+  "u:undo r:redo i:insert x:delete c:clear b:best t:target ?:help q:quit",
 ]
 
 // This runs again after every key or timer, so the state only changes inside a handler.
@@ -30,6 +31,8 @@ pub fn show(edit app: App) {
       frame.put_frame((frame.columns - width) / 2, (frame.rows - height) / 2, screen(app))
     }
   })
+
+  if app.is_help_open { help.show(edit app) }
 }
 
 fn screen(app: App) -> Frame {
