@@ -31,6 +31,14 @@ pub fn Editor.new(replay: Replay) -> Editor {
   Editor { replay, cursor: 0, best: replay, past: [], undone: [] }
 }
 
+pub fn Editor.resume(replay: Replay, best: Replay) -> Editor {
+  require replay.layout == best.layout
+
+  var editor = Editor.new(best)
+  editor.load(Version { script: replay.script, cursor: 0 })
+  editor
+}
+
 pub fn Editor.world(self) -> read World { @replay.worlds[@cursor] }
 
 pub fn Editor.is_at_end(self) -> Bool { @cursor == @replay.script.size }

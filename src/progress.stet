@@ -1,0 +1,67 @@
+// Keeps the player's scripts in a file. It holds no scores, which always come from playing a
+// script.
+import io
+import json { Json }
+import ./editor { Editor }
+import ./replay { Replay }
+import ./stages { Stage, stages }
+
+// Both are in the sticks' letters.
+pub data Scripts is Json { current: Text, best: Text }
+
+// The keys are the stages' names, so renaming a stage would orphan its scripts.
+data Progress { stages: Map<Text, Scripts> = Map() }
+
+Progress is Json { is_saved = true }
+
+pub data Damaged { reason: LogLine }
+
+Damaged is Shown {
+  fn text(self) -> LogLine { "that file doesn't hold valid progress: {@reason}" }
+}
+
+pub fn scripts_of(editor: Editor) -> Scripts {
+  Scripts { current: editor.replay.letters(), best: editor.best.letters() }
+}
+
+// Returns an editor for each stage. A missing file means a new player.
+pub fn load(path: Path) -> List<Editor> {
+  progress = decode(io.read(path)) catch io.Error { reason: :missing, .. } { Progress {} }
+  var editors = List<Editor>()
+  for stage in stages {
+    editors.push(
+      if progress.stages.get(stage.name) is some(scripts) {
+        Editor.resume(play(stage, scripts.current), play(stage, scripts.best))
+      } else {
+        Editor.new(Replay.idle(stage.layout))
+      }
+    )
+  }
+
+  editors
+}
+
+// Another copy of the program may share the file, so this leaves the other stages as they are
+// there, and keeps the file's best script if it's the better one.
+pub fn save(path: Path, stage: Stage, editor: Editor) {
+  io.update(path, wait: 1s, contents => {
+    var progress = if contents is some(bytes) { decode(bytes) } else { Progress {} }
+    var scripts = scripts_of(editor)
+    if progress.stages.get(stage.name) is some(saved)
+        and play(stage, saved.best).score() > editor.best.score() {
+      scripts.best = saved.best
+    }
+
+    progress.stages[stage.name] = scripts
+    concat([json.pretty(json.encode(progress)), "\n"])
+  })
+}
+
+fn decode(bytes: [u8]) -> Progress {
+  json.decode_saved<Progress>(bytes) catch e { fail Damaged { reason: "{e}" } }
+}
+
+fn play(stage: Stage, letters: Str) -> Replay {
+  Replay.from_letters(stage.layout, letters)
+    else fail Damaged { reason: "a script doesn't fit the stage {stage.name}" }
+}

@@ -1,0 +1,51 @@
+import system { FakeDisk }
+
+with Fs, Disk, FileInfo, FileControl = FakeDisk.new()
+
+fn editor_for(current: Str, best: Str) -> Editor {
+  Editor.resume(play(stages[0], current), play(stages[0], best))
+}
+
+test "a missing file is a new player" {
+  expect load("demo.json").map(editor => editor.replay)
+    == stages.map(stage => Replay.idle(stage.layout))
+}
+
+test "both scripts come back" {
+  save("demo.json", stages[0], editor_for("<.......", "^......."))
+  expect scripts_of(load("demo.json")[0]) == Scripts { current: "<.......", best: "^......." }
+}
+
+test "a save keeps other stages, and a better script that's already there" {
+  save("demo.json", stages[0], editor_for("^.......", "^......."))
+  save("demo.json", stages[1], Editor.new(stages[1].targets[0]))
+  save("demo.json", stages[0], editor_for("<.......", "<<<....."))
+  editors = load("demo.json")
+  expect scripts_of(editors[0]) == Scripts { current: "<.......", best: "^......." }
+  expect editors[1].replay == stages[1].targets[0]
+}
+
+test "a script that was improved by hand in the file becomes the best" {
+  expect editor_for("^.......", "........").best.score() == 1000
+}
+
+test "a damaged file is refused, and never overwritten" {
+  contents = each(
+    "",
+    "my notes",
+    `{"score": 9}`,
+    `{"stages": {"One Bad Apple": {"current": "........", "best": "^"}}}`,
+  )
+  Fs.files["demo.json"] = copy contents.bytes
+  expect load("demo.json") fails Damaged { .. }
+  expect save("demo.json", stages[0], editor_for("^.......", "^.......")) fails Damaged { .. }
+  expect io.read_text("demo.json") == contents
+}
+
+test "a power cut during a save leaves the old scripts or the new ones" {
+  save("demo.json", stages[0], editor_for("<<<.....", "<<<....."))
+  Disk.power_loss_after = each(0..10)
+  save("demo.json", stages[0], editor_for("^.......", "^.......")) catch io.Error(_) {}
+  Disk.restart(each(0..10))
+  expect load("demo.json")[0].best.score() is 700 | 1000
+}
