@@ -15,10 +15,29 @@ pub type App {
   pub is_help_open: Bool = false,
   // The answer to the last key, if it needs one.
   pub notice: Text = "",
+  // Why her scripts aren't saved, for as long as that lasts.
+  pub warning: Text = "",
 }
 
 pub fn App.new() -> App {
   App { editors: stages.map(stage => Editor.new(Replay.idle(stage.layout))) }
+}
+
+// Opens the first stage that isn't perfect yet.
+pub fn App.resume(editors: [Editor]) -> App {
+  require editors.size == stages.size
+
+  for index, stage in stages {
+    if stage.stars_for(editors[index].best) < stage.targets.size {
+      return App { editors, stage_index: index }
+    }
+  }
+
+  App { editors }
+}
+
+pub fn App.has_work(self) -> Bool {
+  @editors.any(editor => not editor.replay.is_idle() or not editor.best.is_idle())
 }
 
 pub fn App.stage(self) -> read Stage { stages[@stage_index] }

@@ -1,25 +1,69 @@
-// attract
+// attract [FILE]
 //
-// Runs the puzzle on the terminal until the player quits.
+// Runs the puzzle on the terminal until the player quits. Her scripts are saved in FILE as they
+// change, and if FILE is already there, she carries on from it.
 import cli
 import io
 import screen_io { ScreenIo }
 import terminal
 import extra/term_ui as ui
 import ./app { App }
+import ./progress { Scripts }
+import ./stages { stages }
 import ./view
 
 // A frame-by-frame puzzle about scripting an arcade cabinet's demo.
-data Options is cli.Cli {}
+data Options {
+  file: cli.File?,  // where to keep your scripts between sessions
+}
+
+Options is cli.Cli { file as "FILE" }
 
 // How long the program has to finish after a signal such as SIGTERM.
 const time_to_stop = 5s
+const save_interval = 500ms
+
+// `saved` has each stage's scripts as they were when they were last loaded or saved.
+data State { app: App, saved: List<Scripts> }
+
+fn State.new(file: Path?) -> State {
+  var app = if file is some(path) { App.resume(progress.load(path)) } else { App.new() }
+  app.is_help_open = not app.has_work()
+  State { saved: app.editors.map(editor => progress.scripts_of(editor)), app }
+}
+
+fn State.unsaved_stages(self) -> List<Size> {
+  var unsaved = List<Size>()
+  for index, editor in @app.editors {
+    if progress.scripts_of(editor) != @saved[index] { unsaved.push(index) }
+  }
+
+  unsaved
+}
+
+fn State.save(edit self, path: Path) {
+  for index in @unsaved_stages() {
+    progress.save(path, stages[index], @app.editors[index])
+    @saved[index] = progress.scripts_of(@app.editors[index])
+  }
+}
+
+// She can play on after a failure, and the save is tried again.
+fn State.autosave(edit self, path: Path) {
+  is_pending = not @unsaved_stages().is_empty() or not @app.warning.is_empty()
+  if is_pending and ui.every("save", save_interval) {
+    @app.warning.clear()
+    @save(path) catch e { @app.warning = "Not saved: {e}" }
+  }
+}
 
 // Takes over the terminal, runs the view until it ends, and then puts the terminal back.
-fn run_on_screen(edit app: App) -> ui.Ending {
+fn run_on_screen(edit state: State, file: Path?) -> ui.Ending {
   (ending, received) = terminal.full_screen(time_to_stop, screen => with ScreenIo = screen.io() {
-    ui.run(edit app, (edit draft, edit provider) => with ui.View = edit provider {
-      view.show(edit draft)
+    options = ui.Options { uses_mouse: false, uses_alt: false }
+    ui.run(edit state, options, (edit draft, edit provider) => with ui.View = edit provider {
+      view.show(edit draft.app)
+      if file is some(path) { draft.autosave(path) }
     })
   })
 
@@ -28,12 +72,27 @@ fn run_on_screen(edit app: App) -> ui.Ending {
   ending
 }
 
+// These are in the letters that she can type back in.
+fn print_unsaved(state: State) {
+  for index in state.unsaved_stages() {
+    scripts = progress.scripts_of(state.app.editors[index])
+    Console.print("{stages[index].name}: script {scripts.current}  best {scripts.best}")
+  }
+}
+
 fn main() -> u8 {
-  _ = cli.read<Options>("attract") catch e { return cli.report(e) }
-  var app = App.new()
-  app.is_help_open = true
-  ending = run_on_screen(edit app) catch e {
+  options = cli.read<Options>("attract") catch e { return cli.report(e) }
+  file = options.file?.path()
+  var state = State.new(file) catch e { return io.report(1, "attract: {e}") }
+  ending = run_on_screen(edit state, file) catch e {
     return io.report(1, "attract: can't use the terminal: {e}")
+  }
+
+  if file is some(path) {
+    state.save(path) catch e {
+      print_unsaved(state)
+      return io.report(1, "attract: can't save your scripts, so they're printed above: {e}")
+    }
   }
 
   match ending {

@@ -46,6 +46,8 @@ pub fn Replay.from_letters(layout: Layout, letters: Str) -> Replay? {
 
 pub fn Replay.letters(self) -> Text { @script.map(stick => "{stick.letter}").join("") }
 
+pub fn Replay.is_idle(self) -> Bool { @script.all(stick => stick == :center) }
+
 pub fn Replay.last_world(self) -> read World { @worlds[@script.size] }
 
 pub fn Replay.score(self) -> Int { @last_world().score }

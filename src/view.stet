@@ -64,7 +64,9 @@ fn screen(app: App) -> Frame {
   })
 
   frame.put(1, height - 4, status(app), look.strong)
-  if app.screening is some(screening) {
+  if not app.warning.is_empty() {
+    frame.put(1, height - 3, app.warning, look.bad)
+  } else if app.screening is some(screening) {
     stars = "★".repeat(screening.star + 1)
     frame.put(
       1,

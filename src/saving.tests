@@ -1,0 +1,87 @@
+// These tests run the real main as processes on a simulated machine, with a file for the scripts.
+import extra/tui
+import server/scenarios { HostProcess, becomes_true, read_file, start_command, write_file }
+import ./main
+
+fn screen(process: HostProcess) -> Text {
+  var pane = tui.Pane.new(80, 24, 0)
+  _ = pane.push(process.terminal_output().bytes)
+  pane.frame(0).text()
+}
+
+// Types the keys, and waits for the screen to show the text.
+fn press(process: HostProcess, keys: Str, expected: Str) {
+  process.type_text(keys)
+  expect becomes_true(2s, () => screen(process).contains(expected))
+}
+
+fn quit(process: HostProcess) {
+  process.type_text("q")
+  expect process.wait_for_exit(5s) == 0
+}
+
+fn start(arguments: Str = "demo.json") -> HostProcess {
+  start_command(arguments, has_terminal: true)
+}
+
+test "she carries on at her first unfinished stage" with scenarios {
+  scenarios.run(main.main, autostart: false, () => {
+    first = start()
+    press(first, "\rw2aa", "stick <<.")
+    quit(first)
+
+    second = start()
+    press(second, "", "stick <<.")
+    expect screen(second).contains("1★★★") and screen(second).contains("Dusty Boots")
+  })
+}
+
+test "an edit is saved within a second, without quitting" with scenarios {
+  scenarios.run(main.main, autostart: false, () => {
+    first = start()
+    first.type_text("\rw")
+    expect becomes_true(1s, () => read_file("demo.json") is not none)
+    first.signal(:kill)
+    press(start(), "", "1★★★")
+  })
+}
+
+test "two copies that share a file keep each other's stars" with scenarios {
+  scenarios.run(main.main, autostart: false, () => {
+    first = start()
+    second = start()
+    press(first, "\rw", "1★★★")
+    press(second, "\raaa2>>.>....<<<<>", "2★☆☆")
+    first.type_text("q")
+    second.type_text("q")
+    expect first.wait_for_exit(5s) == 0 and second.wait_for_exit(5s) == 0
+    press(start(), "", "1★★★  2★☆☆")
+  })
+}
+
+test "a file that isn't ours is refused and left alone" with scenarios {
+  scenarios.run(main.main, autostart: false, files: [("demo.json", "my notes")], () => {
+    expect start().wait_for_exit(5s) == 1 and read_file("demo.json") == "my notes"
+  })
+}
+
+test "a save that fails is shown, and tried until it works" with scenarios {
+  scenarios.run(main.main, autostart: false, () => {
+    process = start()
+    press(process, "\r", "FRAME 00/08")
+    write_file("demo.json", "my notes")
+    press(process, "w", "Not saved")
+    write_file("demo.json", `{}`)
+    expect becomes_true(2s, () => not screen(process).contains("Not saved"))
+    expect read_file("demo.json") is some(saved) and saved.contains("^.......")
+  })
+}
+
+test "scripts that can't be saved at the end are printed" with scenarios {
+  scenarios.run(main.main, autostart: false, () => {
+    process = start("no-such-folder/demo.json")
+    process.type_text("\rwaq")
+    expect process.wait_for_exit(5s) == 1
+    expect process.terminal_output().contains("One Bad Apple: script ^<......  best ^.......")
+  })
+}
