@@ -6,13 +6,16 @@ import ./stages { Stage, stages }
 // A target's recorded run, which she can step through but not change.
 pub data Screening { star: Size, viewer: Editor }
 
+pub type Dialog = help | quit_warning
+
 pub type App {
   // One for each stage.
   pub readonly editors: List<Editor>,
   pub readonly stage_index: Size = 0,
   pub readonly screening: Screening? = none,
   pub is_playing: Bool = false,
-  pub is_help_open: Bool = false,
+  pub dialog: Dialog? = none,
+  pub readonly has_file: Bool = false,
   // The answer to the last key, if it needs one.
   pub notice: Text = "",
   // Why her scripts aren't saved, for as long as that lasts.
@@ -23,17 +26,17 @@ pub fn App.new() -> App {
   App { editors: stages.map(stage => Editor.new(Replay.idle(stage.layout))) }
 }
 
-// Opens the first stage that isn't perfect yet.
+// Carries on from a file, at the first stage that isn't perfect yet.
 pub fn App.resume(editors: [Editor]) -> App {
   require editors.size == stages.size
 
   for index, stage in stages {
     if stage.stars_for(editors[index].best) < stage.targets.size {
-      return App { editors, stage_index: index }
+      return App { editors, stage_index: index, has_file: true }
     }
   }
 
-  App { editors }
+  App { editors, has_file: true }
 }
 
 pub fn App.has_work(self) -> Bool {

@@ -2,6 +2,7 @@
 import extra/term_ui as ui
 import extra/tui { Key }
 import ./app { App }
+import ./dialogs
 import ./game { Stick }
 import ./stages { stages }
 
@@ -26,8 +27,8 @@ pub fn handle(edit app: App) {
   handle_playback(edit app)
   handle_moves(edit app)
   handle_edits(edit app)
-  if is_pressed(edit app, :char('?')) { app.is_help_open = true }
-  if is_pressed(edit app, :char('q')) { ui.quit() }
+  if is_pressed(edit app, :char('?')) { app.dialog = :help }
+  if is_pressed(edit app, :char('q')) { dialogs.quit_or_warn(edit app) }
 }
 
 fn handle_playback(edit app: App) {

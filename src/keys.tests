@@ -72,3 +72,11 @@ test "watching a recorded run earns nothing, and leaves her script alone" {
   expect player.press(left + each("w", "\x7f", "i", "x", "c", "b", "u", "r")).contains("Press Esc")
   expect player.press(escape).contains("FRAME 01/08") and player.app.editors == before
 }
+
+test "with no file, q asks before it loses a script, or a best score" {
+  var player = Player.new()
+  expect player.press(each("wq", "wuq", "w?q")).contains("Quit and lose your scripts?")
+  expect not player.press("q" + escape).contains("Quit and lose") and not player.session.has_quit()
+  _ = player.press("qy")
+  expect player.session.has_quit()
+}

@@ -28,7 +28,7 @@ data State { app: App, saved: List<Scripts> }
 
 fn State.new(file: Path?) -> State {
   var app = if file is some(path) { App.resume(progress.load(path)) } else { App.new() }
-  app.is_help_open = not app.has_work()
+  if not app.has_work() { app.dialog = :help }
   State { saved: app.editors.map(editor => progress.scripts_of(editor)), app }
 }
 

@@ -4,7 +4,7 @@ import extra/tui { Frame, Style }
 import ./app { App }
 import ./cabinet
 import ./commentary
-import ./help
+import ./dialogs
 import ./keys
 import ./look
 import ./number_list
@@ -32,7 +32,7 @@ pub fn show(edit app: App) {
     }
   })
 
-  if app.is_help_open { help.show(edit app) }
+  dialogs.show(edit app)
 }
 
 fn screen(app: App) -> Frame {

@@ -77,5 +77,5 @@ test "the whole help fits, and no key edits the script behind it" {
   var player = Player.new()
   shown = player.press("?w")
   expect shown.contains("Script this cabinet's demo") and shown.contains("Press Enter to play")
-  expect player.press("\r").contains("FRAME 00/08") and not player.app.is_help_open
+  expect player.press("\r").contains("FRAME 00/08") and player.app.dialog is none
 }

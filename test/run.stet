@@ -33,7 +33,7 @@ fn main() {
   wait_for(terminal, edit screen, "FRAME 00/08")
   terminal.add("wsssssss".bytes)
   wait_for(terminal, edit screen, "SCORE 1000")
-  terminal.add("q".bytes)
+  terminal.add("qy".bytes)
 
   // Read to the end, since it can't end while the terminal's buffer is full.
   while tasks.limit_waits(10s, () => terminal.next()) is not none {}

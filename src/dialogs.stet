@@ -1,4 +1,4 @@
-// The page that explains the puzzle. Keep it to 22 rows of 76 columns, to fit a small terminal.
+// The help page, and the question before a quit that would lose work.
 import extra/term_ui as ui
 import extra/tui
 import ./app { App }
@@ -6,6 +6,34 @@ import ./game
 import ./look
 
 pub fn show(edit app: App) {
+  dialog = app.dialog else return
+  match dialog {
+    :help => show_help(edit app)
+    :quit_warning => show_quit_warning(edit app)
+  }
+}
+
+// The key for quitting is next to those for the joystick, so it's easy to hit by mistake.
+pub fn quit_or_warn(edit app: App) {
+  if app.has_work() and not app.has_file { app.dialog = :quit_warning } else { ui.quit() }
+}
+
+fn show_quit_warning(edit app: App) {
+  ui.dialog("quit", "Quit and lose your scripts?", width: :fixed(56), gap: 1, () => {
+    ui.text(
+      "They're only kept if you start the program with a file's name, as in: attract demo.json"
+    )
+    if ui.is_pressed(:char('y'), help: "quit") { ui.quit() }
+    if ui.is_pressed(:escape, help: "keep playing") or ui.is_pressed(:char('n')) {
+      app.dialog = none
+    }
+
+    ui.key_help()
+  })
+}
+
+// Keep this to 22 rows of 76 columns, so that it fits a small terminal.
+fn show_help(edit app: App) {
   ui.dialog("help", "The Perfect Attract Mode", width: :fixed(80), () => {
     ui.column(gap: 1, padding: (1, 0), () => {
       ui.text("""
@@ -35,9 +63,9 @@ pub fn show(edit app: App) {
     })
 
     for key in [tui.Key.enter, :escape, :char(' '), :char('?')] {
-      if ui.is_pressed(key) { app.is_help_open = false }
+      if ui.is_pressed(key) { app.dialog = none }
     }
 
-    if ui.is_pressed(:char('q')) { ui.quit() }
+    if ui.is_pressed(:char('q')) { quit_or_warn(edit app) }
   })
 }
