@@ -4,3 +4,7 @@ stet 55 sha384:26ddffcae810c9e652173bd82c143449b901fbec22662ef3d37be99e9c436ea6b
 limits src/main.stet
   may edit args
   may run nothing
+  only src/progress may use files
+
+  // The game can only get a number by drawing it, which records its user.
+  only src/stream, src/number_list may use src/stream.number_at

@@ -1,6 +1,5 @@
-// Types into the built program, PROGRAM, on a terminal of its own, and checks what it draws.
-//
-// Keep this to starting, a key or two and quitting. Test whole screens with a ui.Session.
+// Types into the built program, PROGRAM, on a terminal of its own, and checks what it draws. It
+// perfects the first stage and the longest, and then starts again from the saved file.
 import exec
 import net
 import settings
@@ -15,7 +14,8 @@ fn wait_for(terminal: net.Conn, edit screen: tui.Pane, text: Str) {
   }
 }
 
-fn main() {
+// Runs the program once. Each step has keys to type, and text that the screen must then show.
+fn play(steps: [(Str, Str)]) {
   program = settings.program("PROGRAM") else panic("PROGRAM isn't set")
   options = exec.Start {
     input: :terminal,
@@ -25,17 +25,27 @@ fn main() {
     input_permit: exec.any_input(),
   }
 
-  :started(child) = exec.start(program, options) else panic("it didn't start")
+  :started(child) = exec.start("{program} demo.json", options) else panic("it didn't start")
   terminal = Exec.stream(child, :input) else panic("it has no terminal")
   var screen = tui.Pane.new(80, 24, 0)
-  wait_for(terminal, edit screen, "Press Enter to play")
-  terminal.add("\r".bytes)
-  wait_for(terminal, edit screen, "FRAME 00/08")
-  terminal.add("wsssssss".bytes)
-  wait_for(terminal, edit screen, "SCORE 1000")
-  terminal.add("qy".bytes)
+  wait_for(terminal, edit screen, "THE PERFECT ATTRACT MODE")
+  for (keys, expected) in steps {
+    terminal.add(keys.bytes)
+    wait_for(terminal, edit screen, expected)
+  }
+
+  terminal.add("q".bytes)
 
   // Read to the end, since it can't end while the terminal's buffer is full.
   while tasks.limit_waits(10s, () => terminal.next()) is not none {}
   if not exec.wait_for_end(child) is :exited(0) { panic("it didn't end cleanly") }
+}
+
+fn main() {
+  play([
+    ("\r", "FRAME 00/08"),
+    ("w ", "SCORE 1000"),
+    ("8.....^^>.^^>>.^^^.<>...<.<..<<.<.<<.", "PERFECT! No script can score more than 3900."),
+  ])
+  play([("8", "your script 3900 flawless"), ("1", "your script 1000 flawless")])
 }
