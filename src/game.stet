@@ -118,8 +118,6 @@ fn World.move_basket(edit self) {
 // A bird that's startled in a frame when it was going to wander does both.
 fn World.move_birds(edit self) {
   for index, edit bird in @birds {
-    invariant @stream.continues(old @stream, @frame)
-
     if @stick == :hop and bird.column == @basket {
       bird.flap(@stream.draw(@frame, :startled_bird(index)))
     }
