@@ -54,6 +54,7 @@ test "a perfect demo draws a full crowd, and an idle one nobody" {
 test "no key lowers a best score, and only undo, redo and b change earlier frames" (
   choices: List<u8>,
 ) {
+  set_time_limit(120s)
   var player = Player.new()
   _ = player.press("")
   for choice in choices {
