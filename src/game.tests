@@ -1,4 +1,6 @@
-import ./stream { Draw, number_at }
+import ./model { Snapshot }
+import ./stages { stages }
+import ./stream { Draw }
 
 // This seed's numbers begin 04 94 58 81 99 02.
 const one_drop = Layout { seed: 36270, start: 4, drop_frames: [3] }
@@ -81,51 +83,21 @@ test "a bird snatches a fruit that it touches, which is a flaw unless that's rot
   expect golden.outcomes[0].fate == :snatched and not golden.is_flawless and golden.score == 0
 }
 
-// A plain version of the rules. It follows the basket and the birds through the whole demo first,
-// and then each fruit by itself. Returns the score and how many numbers were drawn.
-fn model(layout: Layout, sticks: [Stick]) -> (Int, Int) {
-  var drawn = 0, basket = Int(layout.start), birds = layout.birds.map(bird => Int(bird.column))
-  var places: List<(Int, List<Int>)> = [(basket, birds)], drops = List<(Int, Int)>()
-  for frame in 1..=sticks.size {
-    stick = sticks[frame - 1]
-    if stick == :left { basket = max(basket - 1, 0) }
-    if stick == :right { basket = min(basket + 1, 9) }
-    if stick != :center { drawn += 1 }
-    for index, bird in layout.birds {
-      for is_drawing in [stick == :hop and birds[index] == basket, frame % bird.period == 0] {
-        if not is_drawing { continue }
-        goal = number_at(layout.seed, drawn) % 10
-        drawn += 1
-        birds[index] = goal.clamp(birds[index] - 1, birds[index] + 1)
-      }
+fn expect_every_frame_as_modeled(layout: Layout, sticks: [Stick]) {
+  var world = layout.first_world()
+  for frame, expected in model.snapshots(layout, sticks) {
+    drawn = world.stream.draws.size
+    if frame > 0 { world = layout.next_world(world, sticks[frame - 1]) }
+    expect expected == Snapshot {
+      basket: world.basket,
+      birds: world.birds,
+      draws: world.stream.draws[drawn..],
+      falling: world.falling,
+      outcomes: world.outcomes,
+      score: world.score,
+      is_flawless: world.is_flawless,
     }
-
-    if layout.drop_frames.has(frame) {
-      drops.push((frame, number_at(layout.seed, drawn)))
-      drawn += 1
-    }
-
-    places.push((basket, birds))
   }
-
-  var score = 0, bonus = 500
-  for (frame, number) in drops {
-    column = number % 10
-    is_snatched = any index in 0..birds.size {
-      places[frame + 5 - layout.birds[index].height].1[index] == column
-    }
-
-    is_met =
-      places[frame + 5].0 == column or (places[frame + 4].0 == column and sticks[frame + 3] == :hop)
-    is_caught = is_met and not is_snatched
-    if is_caught {
-      score += [-200, -200, 100, 100, 100, 100, 200, 200, 200, 500][number / 10]
-    }
-
-    if is_caught != (number >= 20) { bonus = 0 }
-  }
-
-  (score + bonus, drawn)
 }
 
 test "the game agrees with a plain version" (seed: u64, start: Column, sticks: [Stick; 20]) {
@@ -136,7 +108,23 @@ test "the game agrees with a plain version" (seed: u64, start: Column, sticks: [
     birds: [Bird { column: 3, height: 2, period: 3 }, Bird { column: 5, height: 4, period: 2 }],
   }
 
-  frames = layout.frame_count()
-  world = play(layout, sticks, frames)
-  expect (world.score, world.stream.draws.size) == model(layout, sticks[..frames])
+  expect_every_frame_as_modeled(layout, sticks[..layout.frame_count()])
+}
+
+type Birds = List<Bird> where it.size <= 3
+
+test "it agrees for any birds, under unsorted and repeated drops" (
+  seed: u64,
+  start: Column,
+  birds: Birds,
+  sticks: [Stick; 12],
+) {
+  layout = Layout { seed, start, drop_frames: [7, 1, 3, 3, 2, 6], birds }
+  expect_every_frame_as_modeled(layout, sticks)
+}
+
+test "it agrees on every recorded run" {
+  for stage in stages {
+    for target in stage.targets { expect_every_frame_as_modeled(stage.layout, target.script) }
+  }
 }
