@@ -1,4 +1,5 @@
 import ./game { Bird, Layout, Stick }
+import ./model
 import ./replay { Replay }
 import ./stages { stages }
 
@@ -37,28 +38,71 @@ test "the busiest possible frame lists all of its draws" {
   ]
 }
 
-test "stepping through any script shows each draw once, as it was foretold" (sticks: [Stick; 36]) {
-  layout = stages[each(0..stages.size)].layout
-  replay = Replay.new(layout, sticks[..layout.frame_count()])
-  var marked = List<Text>()
-  for cursor in 0..=replay.script.size {
-    lines = lines_at(replay, cursor)
-    marked.extend(lines.filter(line => line.starts_with("▸")))
-
-    // Below the divider, the list and then the glimpse carry on from the last number drawn.
-    divider = lines.find_where(line => line.starts_with("── next")) else panic("no divider")
-    upcoming = lines[divider + 1..15].map(line => Text(line[..2])) + [lines[15][5..], lines[16]]
-    expected = List.filled_by(34 - divider, ahead => {
-      stream.number_at(layout.seed, marked.size + ahead).zero_pad(2)
-    })
-
-    expect upcoming.join(" ") == expected.join(" ")
+// The words of a number's row. They're written out here, and not taken from the code under test.
+fn number_words(number: Int) -> Text {
+  fruit = match model.kind_for(number) {
+    :rotten => `{×} rotten`
+    :cherry => "•^• cherry"
+    :apple => "(●) apple"
+    :golden => "«◆» golden"
   }
 
-  draws = replay.last_world().stream.draws
-  expect marked.size == draws.size
-  for position, used in draws {
-    expect marked[position].starts_with("▸ {used.number.zero_pad(2)} ")
-    expect marked[position].ends_with(" {used.frame} {user_name(used)}")
+  "{number.zero_pad(2)} {fruit}"
+}
+
+fn draw_words(used: Draw, cursor: Size) -> Text {
+  user = match used.user {
+    :step_dust => "dust of a step"
+    :hop_dust => "dust of a hop"
+    :startled_bird(bird) => ["jay startled", "crow startled"][bird]
+    :wandering_bird(bird) => ["jay wanders", "crow wanders"][bird]
+    :drop => "DROP column {used.number % 10}"
+  }
+
+  mark = if used.frame == cursor { "▸ " } else { "" }
+  "{mark}{number_words(used.number)} {used.frame} {user}"
+}
+
+// Steps through the script, and compares every row with what the plain model draws.
+fn expect_true_list(replay: Replay) {
+  seed = replay.layout.seed
+  draws = model.snapshots(replay.layout, replay.script).flat_map(snapshot => snapshot.draws)
+  for cursor in 0..=replay.script.size {
+    lines = lines_at(replay, cursor)
+    divider = lines.find_where(line => line.starts_with("── next")) else panic("no divider")
+
+    // Above the divider are the latest draws, which include all of this frame's.
+    drawn = draws.filter(used => used.frame <= cursor)
+    shown = max(drawn.count(used => used.frame == cursor), 3)
+    expect lines[1..divider] == drawn.last_items(shown).map(used => draw_words(used, cursor))
+
+    // Below it, the list and then the glimpse carry on from the last number drawn.
+    var position = drawn.size
+    for line in lines[divider + 1..15] {
+      expect line
+        == if draws.get(position) is some(used) {
+          draw_words(used, cursor)
+        } else {
+          "{number_words(stream.number_at(seed, position))} unused"
+        }
+
+      position += 1
+    }
+
+    glimpse = List.filled_by(20, ahead => stream.number_at(seed, position + ahead).zero_pad(2))
+    expect "{lines[15]} {lines[16]}" == "then {glimpse.join(" ")}"
+  }
+}
+
+test "any script's numbers, drawn or upcoming, are shown with their true users" (
+  sticks: [Stick; 36],
+) {
+  layout = stages[each(0..stages.size)].layout
+  expect_true_list(Replay.new(layout, sticks[..layout.frame_count()]))
+}
+
+test "so are those of every recorded run" {
+  for stage in stages {
+    for target in stage.targets { expect_true_list(target) }
   }
 }
