@@ -22,6 +22,7 @@
 - All stages are open from the start. With a file, the program opens at the first that lacks a star.
 - A score can be negative. Dodging a rotten fruit, or letting a bird eat it, isn't a flaw.
 - A bird that's startled on its own beat draws twice. The jay draws before the crow, and birds move before fruit falls.
+- A caught fruit is shown in the basket. Its points are shown above that, unless they'd hide a bird or another fruit.
 - The undo history is kept for each stage, and isn't saved.
 - If two copies share a file, a stage keeps the script that was saved last, and the better of their best scripts.
 - A file that can't be read as progress is refused and never overwritten. A failed save is shown and tried again, and if the last one fails, the unsaved scripts are printed and the exit code is 1.

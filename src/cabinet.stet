@@ -34,7 +34,7 @@ pub fn draw(edit frame: Frame, title: Str, world: World, frame_count: Size) {
   }
 
   draw_hopper(edit frame, world)
-  for outcome in world.outcomes { draw_outcome(edit frame, outcome) }
+  for outcome in world.outcomes { draw_outcome(edit frame, world, outcome) }
   for fruit in world.falling {
     art = look.fruit(fruit.kind)
     glow(edit frame, left_of(fruit.column), basket_row - fruit.height, art.sprite, art.style)
@@ -42,6 +42,11 @@ pub fn draw(edit frame: Frame, title: Str, world: World, frame_count: Size) {
 }
 
 fn left_of(column: Column) -> Int { 2 + column * cell_width }
+
+// The basket's height.
+fn lift_of(world: World) -> Int {
+  if world.stick == :hop { 1 } else { 0 }
+}
 
 // The cabinet's screen is dark even if the terminal isn't.
 fn glow(edit frame: Frame, column: Int, row: Int, text: Str, style: Style) {
@@ -82,7 +87,7 @@ fn draw_scenery(edit frame: Frame, world: World) {
 
 fn draw_hopper(edit frame: Frame, world: World) {
   left = left_of(world.basket)
-  lift = if world.stick == :hop { 1 } else { 0 }
+  lift = lift_of(world)
   body = match world.stick {
     :center => `/Ö\`
     :left => `<Ö\`
@@ -106,16 +111,26 @@ fn draw_hopper(edit frame: Frame, world: World) {
   }
 }
 
-fn draw_outcome(edit frame: Frame, outcome: Outcome) {
+fn draw_outcome(edit frame: Frame, world: World, outcome: Outcome) {
   art = look.fruit(outcome.fruit.kind)
   left = left_of(outcome.fruit.column)
-  row = basket_row - outcome.fruit.height
   match outcome.fate {
     :caught => {
+      // A late hop lifts the basket above the fruit that it catches.
+      row = basket_row - lift_of(world)
       glow(edit frame, left + 1, row, art.mark, art.style)
-      glow(edit frame, left - 1, row - 1, look.signed(outcome.points()), art.style)
+      if is_clear_above_basket(world) {
+        glow(edit frame, left - 1, row - 1, look.signed(outcome.points()), art.style)
+      }
     }
-    :snatched => glow(edit frame, left + 1, row, art.mark, art.style)
+    :snatched => glow(edit frame, left + 1, basket_row - outcome.fruit.height, art.mark, art.style)
     :fell => glow(edit frame, left, feet_row, "_*_", art.style)
   }
+}
+
+// A catch's points mustn't hide anything that she plans by.
+fn is_clear_above_basket(world: World) -> Bool {
+  above = (world.basket, lift_of(world) + 1)
+  not world.birds.any(bird => (bird.column, bird.height) == above)
+    and not world.falling.any(fruit => (fruit.column, fruit.height) == above)
 }
