@@ -1,5 +1,6 @@
 // Fruit Hopper, the game inside the cabinet. A frame's result depends only on the layout, the frame
 // before it and the joystick.
+import ./rules
 import ./stream { Draw, Number, Stream }
 
 pub const column_count = 10
@@ -87,6 +88,15 @@ pub fn Layout.next_world(self, before: World, stick: Stick) -> World uses nothin
       is some(Draw { user: :step_dust | :hop_dust, .. })
   }
 
+  // Each draw is recorded with the right user, in the right order.
+  claim result.stream.users() == before.stream.users() + rules.users(self, before, stick)
+
+  // A bird moves by the numbers that are recorded for it, and by nothing else.
+  claim rules.are_steered(before.birds, result.birds, result.stream.draws, before.stream.draws.size)
+
+  // The basket moves one column with the stick, unless it's at a wall.
+  claim result.stick == stick and result.basket == rules.basket_after(before.basket, stick)
+
   // The fruit that drops is the one that its recorded number stands for.
   claim if @drop_frames.has(result.frame) {
     result.stream.draws.last() is some(Draw { number, user: :drop, .. })
@@ -96,15 +106,28 @@ pub fn Layout.next_world(self, before: World, stick: Stick) -> World uses nothin
 
   var world = World { ..before, frame: before.frame + 1, stick, outcomes: [] }
   world.move_basket()
+  spec after_dust = world.stream
   world.move_birds()
+  prove world.stream.continues(before.stream, world.frame)
+  prove rules.bird_users(before.birds, before.birds.size, world.frame, stick, world.basket)
+    == rules.bird_users(before.birds, before.birds.size, world.frame, stick, before.basket)
+  spec after_birds = world.stream
   world.move_fruit()
   if @drop_frames.has(world.frame) { world.drop_fruit() }
+  proof rules.only_birds_steer(
+    before.birds, world.birds, world.stream.draws, before.stream.draws.size, after_dust.draws.size,
+    after_birds.draws.size,
+  )
   if world.frame == @frame_count() and world.is_flawless { world.score += flawless_bonus }
   world
 }
 
 // A step against a wall goes nowhere, but still raises dust.
 fn World.move_basket(edit self) {
+  claim @stream.continues(old @stream, @frame)
+  claim @stream.users() == (old @stream).users() + rules.dust_users(@stick)
+  claim @basket == rules.basket_after(old @basket, @stick)
+
   match @stick {
     :center => return
     :left => if @basket > 0 { @basket -= 1 }
@@ -117,7 +140,24 @@ fn World.move_basket(edit self) {
 
 // A bird that's startled in a frame when it was going to wander does both.
 fn World.move_birds(edit self) {
+  claim @stream.continues(old @stream, @frame)
+  claim @stream.users()
+    == (old @stream).users() + rules.bird_users(old @birds, @birds.size, @frame, @stick, @basket)
+  claim rules.are_steered(old @birds, @birds, @stream.draws, (old @stream).draws.size)
+
   for index, edit bird in @birds {
+    invariant @stream.continues(old @stream, @frame)
+    invariant @stream.users()
+      == (old @stream).users() + rules.bird_users(old @birds, index, @frame, @stick, @basket)
+    invariant every other, was in old @birds {
+      @birds[other].height == was.height
+        and @birds[other].period == was.period
+        and @birds[other].column
+          == rules.steered(other, was.column, @stream.draws, (old @stream).draws.size)
+    }
+
+    invariant @birds[index..] == (old @birds)[index..]
+
     if @stick == :hop and bird.column == @basket {
       bird.flap(@stream.draw(@frame, :startled_bird(index)))
     }
@@ -158,6 +198,8 @@ fn World.settle(edit self, outcome: Outcome) {
 }
 
 fn World.drop_fruit(edit self) {
+  claim @stream.users() == (old @stream).users() + [:drop]
+
   number = @stream.draw(@frame, :drop)
   @falling.push(Fruit { kind: kind_of(number), column: column_of(number), height: drop_height })
 }

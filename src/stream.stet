@@ -24,6 +24,8 @@ pub fn Stream.draw(edit self, frame: Size, user: User) -> Number {
   number
 }
 
+pub spec fn Stream.users(self) -> [User] { @draws.map(draw => draw.user) }
+
 // Whether this stream is `earlier` with nothing but draws from this frame added.
 pub spec fn Stream.continues(self, earlier: Stream, frame: Size) -> Bool {
   @seed == earlier.seed

@@ -1,0 +1,97 @@
+// The game's rules as README.md gives them, for claims to use. They mustn't call the code that
+// they judge, or one slip would change both.
+import ./game { Bird, Layout, Stick, World }
+import ./stream { Draw, User }
+
+// Who draws in the frame after `before`, in order: the dust, then each bird, and then the drop.
+pub spec fn users(layout: Layout, before: World, stick: Stick) -> [User] {
+  dust_users(stick)
+    + bird_users(before.birds, before.birds.size, before.frame + 1, stick, before.basket)
+    + if layout.drop_frames.has(before.frame + 1) { [User.drop] } else { [] }
+}
+
+pub spec fn dust_users(stick: Stick) -> [User] {
+  match stick {
+    :center => []
+    :left | :right => [:step_dust]
+    :hop => [:hop_dust]
+  }
+}
+
+// Each of the first `count` birds draws if a hop is right under it, and then if it's on its beat.
+pub spec fn bird_users(
+  birds: [Bird],
+  count: Size,
+  frame: Int,
+  stick: Stick,
+  basket: Int,
+) -> [User] {
+  if count == 0 { return [] }
+  index = count - 1
+  bird = birds.get(index) else return []
+  bird_users(birds, index, frame, stick, basket)
+    + (if stick == :hop and bird.column == basket { [User.startled_bird(index)] } else { [] })
+    + (if frame % bird.period == 0 { [User.wandering_bird(index)] } else { [] })
+}
+
+// Where a bird ends up, if it flaps one column toward the last digit of each number that's
+// recorded for it in `draws[from..]`.
+pub spec fn steered(bird: Size, column: Int, draws: [Draw], from: Size) -> Int {
+  if draws.size <= from { return column }
+  so_far = steered(bird, column, draws[..draws.size - 1], from)
+  last = draws[draws.size - 1]
+  if last.user != :startled_bird(bird) and last.user != :wandering_bird(bird) { return so_far }
+  goal = last.number % 10
+  if goal > so_far { so_far + 1 } else if goal < so_far { so_far - 1 } else { so_far }
+}
+
+// Whether `after` has the same birds as `before`, each moved only as `draws[from..]` steer it.
+pub spec fn are_steered(before: [Bird], after: [Bird], draws: [Draw], from: Size) -> Bool {
+  opaque
+
+  after.size == before.size and every index, bird in before {
+    after[index].column == steered(index, bird.column, draws, from)
+      and after[index].height == bird.height
+      and after[index].period == bird.period
+  }
+}
+
+pub spec fn basket_after(column: Int, stick: Stick) -> Int {
+  match stick {
+    :left => max(column - 1, 0)
+    :right => min(column + 1, 9)
+    :center | :hop => column
+  }
+}
+
+// The dust's draw before `first` and the drop's from `end` on move no bird.
+pub proof fn only_birds_steer(
+  before: [Bird],
+  after: [Bird],
+  draws: [Draw],
+  from: Size,
+  first: Size,
+  end: Size,
+) {
+  require from <= first <= end <= draws.size <= end + 1
+  require every at in from..first { draws[at].user is :step_dust | :hop_dust }
+  require if end < draws.size { draws[end].user == :drop }
+  require are_steered(before, after, draws[..end], first)
+  claim are_steered(before, after, draws, from)
+
+  prove every index, bird in before {
+    steered(index, bird.column, draws, from) == steered(index, bird.column, draws, first)
+  } by {
+    dust_steers_no_bird(index, bird.column, draws, from, first)
+  }
+}
+
+proof fn dust_steers_no_bird(bird: Size, column: Int, draws: [Draw], from: Size, to: Size) {
+  require from <= to <= draws.size
+  require every at in from..to { draws[at].user is :step_dust | :hop_dust }
+  claim steered(bird, column, draws, from) == steered(bird, column, draws, to)
+
+  if draws.size > from {
+    dust_steers_no_bird(bird, column, draws[..draws.size - 1], from, min(to, draws.size - 1))
+  }
+}
