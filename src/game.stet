@@ -100,9 +100,19 @@ pub fn Layout.next_world(self, before: World, stick: Stick) -> World uses nothin
   // The fruit that drops is the one that its recorded number stands for.
   claim if @drop_frames.has(result.frame) {
     result.stream.draws.last() is some(Draw { number, user: :drop, .. })
-      and result.falling.last()
-        == Fruit { kind: kind_of(number), column: column_of(number), height: drop_height }
+      and result.falling.last() == rules.fruit_for(number)
   }
+
+  // Each fruit that was falling moves down a row, and meets the birds and the basket where they
+  // are now.
+  claim result.outcomes == rules.settled(before.falling, result.birds, result.basket, stick)
+  spec dropped = if @drop_frames.has(result.frame) { 1 } else { 0 }
+  claim result.falling.size >= dropped
+    and result.falling[..result.falling.size - dropped]
+      == rules.still_falling(before.falling, result.birds, result.basket, stick)
+
+  // No fruit vanishes, or is counted twice.
+  claim result.falling.size + result.outcomes.size == before.falling.size + dropped
 
   var world = World { ..before, frame: before.frame + 1, stick, outcomes: [] }
   world.move_basket()
@@ -170,7 +180,16 @@ fn World.move_birds(edit self) {
 fn Bird.flap(edit self, number: Number) { @column += (column_of(number) - @column).sign() }
 
 fn World.move_fruit(edit self) {
-  for above in replace(edit @falling, []) {
+  claim @outcomes == old @outcomes + rules.settled(old @falling, @birds, @basket, @stick)
+  claim @falling == rules.still_falling(old @falling, @birds, @basket, @stick)
+  claim @falling.size + @outcomes.size == (old @falling).size + (old @outcomes).size
+
+  for at, above in replace(edit @falling, []) {
+    invariant @outcomes
+      == old @outcomes + rules.settled((old @falling)[..at], @birds, @basket, @stick)
+    invariant @falling == rules.still_falling((old @falling)[..at], @birds, @basket, @stick)
+    invariant @falling.size + @outcomes.size == at + (old @outcomes).size
+
     fruit = Fruit { ..above, height: above.height - 1 }
     if @fate_of(fruit) is some(fate) {
       @settle(Outcome { fruit, fate })
@@ -199,6 +218,8 @@ fn World.settle(edit self, outcome: Outcome) {
 
 fn World.drop_fruit(edit self) {
   claim @stream.users() == (old @stream).users() + [:drop]
+  claim @stream.draws.last() is some(last)
+    and @falling == old @falling + [rules.fruit_for(last.number)]
 
   number = @stream.draw(@frame, :drop)
   @falling.push(Fruit { kind: kind_of(number), column: column_of(number), height: drop_height })

@@ -1,7 +1,7 @@
 // The game's rules as README.md gives them, for claims to use. They mustn't call the code that
 // they judge, or one slip would change both.
-import ./game { Bird, Layout, Stick, World }
-import ./stream { Draw, User }
+import ./game { Bird, Fate, Fruit, Kind, Layout, Outcome, Stick, World }
+import ./stream { Draw, Number, User }
 
 // Who draws in the frame after `before`, in order: the dust, then each bird, and then the drop.
 pub spec fn users(layout: Layout, before: World, stick: Stick) -> [User] {
@@ -62,6 +62,49 @@ pub spec fn basket_after(column: Int, stick: Stick) -> Int {
     :right => min(column + 1, 9)
     :center | :hop => column
   }
+}
+
+pub spec fn fruit_for(number: Number) -> Fruit {
+  kind: Kind = match number / 10 {
+    0 | 1 => :rotten
+    2..=5 => :cherry
+    6..=8 => :apple
+    else => :golden
+  }
+
+  Fruit { kind, column: number % 10, height: 5 }
+}
+
+spec fn one_row_down(fruit: Fruit) -> Fruit { Fruit { ..fruit, height: max(fruit.height - 1, 0) } }
+
+// What becomes of a fruit that has just moved down, or none if it stays in the air.
+spec fn fate(fruit: Fruit, birds: [Bird], basket: Int, stick: Stick) -> Fate? {
+  if any bird in birds { bird.column == fruit.column and bird.height == fruit.height } {
+    return :snatched
+  }
+
+  is_over_basket = fruit.column == basket
+  match fruit.height {
+    0 => if is_over_basket { :caught } else { :fell }
+    1 if is_over_basket and stick == :hop => :caught
+    else => none
+  }
+}
+
+// Of the fruits that were falling before a frame, these leave the air in it.
+pub spec fn settled(falling: [Fruit], birds: [Bird], basket: Int, stick: Stick) -> [Outcome] {
+  falling.flat_map(above => match fate(one_row_down(above), birds, basket, stick) {
+    some(end) => [Outcome { fruit: one_row_down(above), fate: end }]
+    none => []
+  })
+}
+
+// And these are the rest.
+pub spec fn still_falling(falling: [Fruit], birds: [Bird], basket: Int, stick: Stick) -> [Fruit] {
+  falling.flat_map(above => match fate(one_row_down(above), birds, basket, stick) {
+    some(_) => []
+    none => [one_row_down(above)]
+  })
 }
 
 // The dust's draw before `first` and the drop's from `end` on move no bird.
