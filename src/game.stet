@@ -114,6 +114,13 @@ pub fn Layout.next_world(self, before: World, stick: Stick) -> World uses nothin
   // No fruit vanishes, or is counted twice.
   claim result.falling.size + result.outcomes.size == before.falling.size + dropped
 
+  // Only catches score, apart from the bonus in the last frame of a flawless demo.
+  claim result.is_flawless == (before.is_flawless and rules.are_flawless(result.outcomes))
+  claim result.score
+    == before.score
+      + rules.catches(result.outcomes)
+      + if result.frame == @frame_count() and result.is_flawless { 500 } else { 0 }
+
   var world = World { ..before, frame: before.frame + 1, stick, outcomes: [] }
   world.move_basket()
   spec after_dust = world.stream
@@ -183,12 +190,17 @@ fn World.move_fruit(edit self) {
   claim @outcomes == old @outcomes + rules.settled(old @falling, @birds, @basket, @stick)
   claim @falling == rules.still_falling(old @falling, @birds, @basket, @stick)
   claim @falling.size + @outcomes.size == (old @falling).size + (old @outcomes).size
+  claim @score - rules.catches(@outcomes) == old @score - rules.catches(old @outcomes)
+  claim @is_flawless == (old @is_flawless and rules.are_flawless(@outcomes[(old @outcomes).size..]))
 
   for at, above in replace(edit @falling, []) {
     invariant @outcomes
       == old @outcomes + rules.settled((old @falling)[..at], @birds, @basket, @stick)
     invariant @falling == rules.still_falling((old @falling)[..at], @birds, @basket, @stick)
     invariant @falling.size + @outcomes.size == at + (old @outcomes).size
+    invariant @score - rules.catches(@outcomes) == old @score - rules.catches(old @outcomes)
+    invariant @is_flawless
+      == (old @is_flawless and rules.are_flawless(@outcomes[(old @outcomes).size..]))
 
     fruit = Fruit { ..above, height: above.height - 1 }
     if @fate_of(fruit) is some(fate) {

@@ -1,5 +1,6 @@
 // A script, with every frame that it leads to.
 import ./game { Layout, Stick, World }
+import ./rules
 
 // `worlds[n]` is the game after n frames, so `script[n]` leads from `worlds[n]` to `worlds[n + 1]`.
 pub type Replay {
@@ -17,13 +18,41 @@ pub type Replay {
   claim every at, world in @worlds { world.frame == at }
   claim every at in 0..@script.size { @worlds[at + 1].stream.continues(@worlds[at].stream, at + 1) }
 
+  // The score is the sum of the catches, plus the bonus if every good fruit was caught and no
+  // rotten one.
+  claim @worlds[@script.size].is_flawless == is_flawless(@worlds)
+  claim @worlds[@script.size].score == catches(@worlds) + if is_flawless(@worlds) { 500 } else { 0 }
+
+  // No fruit is left in the air at the end, so the score and the bonus take account of them all.
+  claim @worlds[@script.size].falling.is_empty()
+
+spec fn catches(worlds: [World]) -> Int { worlds.sum(world => rules.catches(world.outcomes)) }
+
+spec fn is_flawless(worlds: [World]) -> Bool {
+  every world in worlds { rules.are_flawless(world.outcomes) }
+}
+
 pub fn Replay.new(layout: Layout, script: [Stick]) -> Replay {
   require script.size == layout.frame_count()
   claim result.layout == layout and result.script == script
 
   var worlds: List<World> = [layout.first_world()]
-  for stick in script {
-    worlds.push(layout.next_world(worlds[worlds.size - 1], stick))
+  for at, stick in script {
+    invariant worlds.size == at + 1 and worlds[at].frame == at
+    invariant worlds[at].is_flawless == is_flawless(worlds)
+    invariant worlds[at].score
+      == catches(worlds) + if at == script.size and worlds[at].is_flawless { 500 } else { 0 }
+    invariant every fruit in worlds[at].falling { 1 <= fruit.height <= script.size - at }
+
+    world = layout.next_world(worlds[at], stick)
+    proof rules.fruit_keeps_falling(
+      worlds[at].falling,
+      world.birds,
+      world.basket,
+      stick,
+      script.size - at,
+    )
+    worlds.push(world)
   }
 
   Replay { layout, script, worlds }

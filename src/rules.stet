@@ -107,6 +107,27 @@ pub spec fn still_falling(falling: [Fruit], birds: [Bird], basket: Int, stick: S
   })
 }
 
+pub spec fn worth(outcome: Outcome) -> Int {
+  if outcome.fate != :caught { return 0 }
+  match outcome.fruit.kind {
+    :rotten => -200
+    :cherry => 100
+    :apple => 200
+    :golden => 500
+  }
+}
+
+pub spec fn catches(outcomes: [Outcome]) -> Int { outcomes.sum(outcome => worth(outcome)) }
+
+// Whether every good fruit here was caught, and no rotten one.
+pub spec fn are_flawless(outcomes: [Outcome]) -> Bool {
+  opaque
+
+  every outcome in outcomes {
+    if outcome.fruit.kind == :rotten { outcome.fate != :caught } else { outcome.fate == :caught }
+  }
+}
+
 // The dust's draw before `first` and the drop's from `end` on move no bird.
 pub proof fn only_birds_steer(
   before: [Bird],
@@ -136,5 +157,20 @@ proof fn dust_steers_no_bird(bird: Size, column: Int, draws: [Draw], from: Size,
 
   if draws.size > from {
     dust_steers_no_bird(bird, column, draws[..draws.size - 1], from, min(to, draws.size - 1))
+  }
+}
+
+pub proof fn fruit_keeps_falling(
+  falling: [Fruit],
+  birds: [Bird],
+  basket: Int,
+  stick: Stick,
+  top: Int,
+) {
+  require every fruit in falling { fruit.height <= top }
+  claim every fruit in still_falling(falling, birds, basket, stick) { 1 <= fruit.height < top }
+
+  if falling.size > 0 {
+    fruit_keeps_falling(falling[..falling.size - 1], birds, basket, stick, top)
   }
 }
