@@ -22,6 +22,31 @@ pub type Editor {
   claim every version in @undone { version.fits(@replay) }
   claim @best.layout == @replay.layout and @best.score() >= @replay.score()
   claim every method { @best.score() >= (old @best).score() }
+  claim every method { @replay.layout == (old @replay).layout }
+
+  // Whatever changes the script keeps the old one for undo, even a method that's added later.
+  claim every pub method except [undo, redo] { @is_edit_of(old self) }
+
+// The scripts that undo and redo would bring back. The last of each comes back first.
+pub spec fn Editor.undo_scripts(self) -> [List<Stick>] { @past.map(version => version.script) }
+
+pub spec fn Editor.redo_scripts(self) -> [List<Stick>] { @undone.map(version => version.script) }
+
+// Whether the script and its history are as they were, or else one edit further on.
+pub spec fn Editor.is_edit_of(self, earlier: Editor) -> Bool {
+  if @replay.script == earlier.replay.script {
+    @undo_scripts() == earlier.undo_scripts() and @redo_scripts() == earlier.redo_scripts()
+  } else {
+    @undo_scripts() == earlier.undo_scripts() + [earlier.replay.script]
+      and @redo_scripts().size == 0
+  }
+}
+
+// Whether this is one version before `later`, in the same history.
+pub spec fn Editor.is_just_before(self, later: Editor) -> Bool {
+  later.undo_scripts() == @undo_scripts() + [@replay.script]
+    and @redo_scripts() == later.redo_scripts() + [later.replay.script]
+}
 
 spec fn Version.fits(self, replay: Replay) -> Bool {
   @cursor <= @script.size and @script.size == replay.script.size
@@ -93,6 +118,9 @@ pub fn Editor.restore_best(edit self) {
 
 // Returns false if there's nothing to undo.
 pub fn Editor.undo(edit self) -> Bool {
+  claim result == ((old self).undo_scripts().size > 0)
+  claim if result { @is_just_before(old self) } else { self == old self }
+
   version = @past.pop() else return false
   @undone.push(@version())
   @load(version)
@@ -101,6 +129,9 @@ pub fn Editor.undo(edit self) -> Bool {
 
 // Returns false if there's nothing to redo.
 pub fn Editor.redo(edit self) -> Bool {
+  claim result == ((old self).redo_scripts().size > 0)
+  claim if result { (old self).is_just_before(self) } else { self == old self }
+
   version = @undone.pop() else return false
   @past.push(@version())
   @load(version)
