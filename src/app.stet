@@ -21,6 +21,25 @@ pub type App {
   // Why her scripts aren't saved, for as long as that lasts.
   pub warning: Text = "",
 }
+  // Nothing lowers a best score, touches another stage's editor or edits behind a recorded run.
+  claim every pub method {
+    @editors.size == (old @editors).size and every index, earlier in old @editors {
+      @editors[index].best.score() >= earlier.best.score()
+        and if index != old @stage_index or old @screening is not none {
+          @editors[index] == earlier
+        }
+    }
+  }
+
+  // Whatever else she does is at most one edit, which keeps the old script for undo.
+  claim every pub method except [undo, redo] {
+    every index, earlier in old @editors { @editors[index].is_edit_of(earlier) }
+  }
+
+  // Only going back to another version can change a frame that's still behind the cursor.
+  claim every pub method except [undo, redo, restore_best] {
+    every index, earlier in old @editors { @editors[index].keeps_played_frames_of(earlier) }
+  }
 
 pub fn App.new() -> App {
   App { editors: stages.map(stage => Editor.new(Replay.idle(stage.layout))) }
@@ -43,14 +62,19 @@ pub fn App.has_work(self) -> Bool {
   @editors.any(editor => not editor.replay.is_idle() or not editor.best.is_idle())
 }
 
+// The methods that edit an App don't call this, since their proofs would then have to work through
+// every recorded run, which takes minutes and fails.
 pub fn App.stage(self) -> read Stage { stages[@stage_index] }
+
+// The editor of her own script, which a recorded run may be hiding.
+spec fn App.own(self) -> Editor { @editors[@stage_index] }
 
 pub fn App.shown(self) -> read Editor {
   if @screening is some(screening) { screening.viewer } else { @editors[@stage_index] }
 }
 
 pub fn App.choose_stage(edit self, index: Size) {
-  require index < stages.size
+  require index < @editors.size
 
   @stage_index = index
   @screening = none
@@ -69,13 +93,13 @@ pub fn App.step(edit self, frames: Int) { @go_to(@shown().cursor + frames) }
 // The stops are just before each drop, where there's a last chance to change its number.
 pub fn App.go_to_next_drop(edit self) {
   cursor = @shown().cursor
-  later = @stage().layout.drop_frames.filter(frame => frame - 1 > cursor)
+  later = @shown().replay.layout.drop_frames.filter(frame => frame - 1 > cursor)
   @go_to(if later.min() is some(frame) { frame - 1 } else { @shown().replay.script.size })
 }
 
 pub fn App.go_to_previous_drop(edit self) {
   cursor = @shown().cursor
-  earlier = @stage().layout.drop_frames.filter(frame => frame - 1 < cursor)
+  earlier = @shown().replay.layout.drop_frames.filter(frame => frame - 1 < cursor)
   @go_to(if earlier.max() is some(frame) { frame - 1 } else { 0 })
 }
 
@@ -91,12 +115,12 @@ pub fn App.play_frame(edit self) {
 
 // Begins with the first target that she hasn't reached, so as not to give away the harder ones.
 // After the top target it returns to her own script.
-pub fn App.watch_next_target(edit self) {
-  targets = @stage().targets
+pub fn App.watch_next_target(edit self, stage: Stage) {
+  targets = stage.targets
   star = if @screening is some(screening) {
     screening.star + 1
   } else {
-    min(@stage().stars_for(@editors[@stage_index].best), targets.size - 1)
+    min(stage.stars_for(@editors[@stage_index].best), targets.size - 1)
   }
 
   @screening = targets.get(star).map(target => Screening { star, viewer: Editor.new(target) })
@@ -141,9 +165,42 @@ pub fn App.restore_best(edit self) {
 }
 
 pub fn App.undo(edit self) {
+  claim if @screening is none and (old self).own().undo_scripts().size > 0 {
+    @own().is_just_before((old self).own())
+  } else {
+    @editors == old @editors
+  }
+
   @edit_script((edit editor) => if editor.undo() { "" } else { "There's nothing to undo." })
 }
 
 pub fn App.redo(edit self) {
+  claim if @screening is none and (old self).own().redo_scripts().size > 0 {
+    (old self).own().is_just_before(@own())
+  } else {
+    @editors == old @editors
+  }
+
   @edit_script((edit editor) => if editor.redo() { "" } else { "There's nothing to redo." })
+}
+
+pub type AnyEdit = at_cursor(Edit) | rub_out | restore_best
+
+// Undo brings back the script from before an edit of any kind, and redo the one from after it.
+pub fn undo_reverses_any_edit(take app: App, change: AnyEdit) -> Bool {
+  claim result
+
+  before = app.shown().replay.script
+  match change {
+    :at_cursor(at_cursor) => app.apply(at_cursor)
+    :rub_out => app.rub_out()
+    :restore_best => app.restore_best()
+  }
+
+  after = app.shown().replay.script
+  if after == before { return true }
+  app.undo()
+  undone = app.shown().replay.script
+  app.redo()
+  undone == before and app.shown().replay.script == after
 }

@@ -48,6 +48,13 @@ pub spec fn Editor.is_just_before(self, later: Editor) -> Bool {
     and @redo_scripts() == later.redo_scripts() + [later.replay.script]
 }
 
+// Whether the frames that both editors have played are the same, in their inputs and their events.
+pub spec fn Editor.keeps_played_frames_of(self, earlier: Editor) -> Bool {
+  played = min(@cursor, earlier.cursor)
+  @replay.script[..played] == earlier.replay.script[..played]
+    and @replay.worlds[..played + 1] == earlier.replay.worlds[..played + 1]
+}
+
 spec fn Version.fits(self, replay: Replay) -> Bool {
   @cursor <= @script.size and @script.size == replay.script.size
 }

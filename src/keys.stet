@@ -37,7 +37,7 @@ fn handle_playback(edit app: App) {
     app.play_or_pause()
   }
 
-  if is_pressed(edit app, :char('t')) { app.watch_next_target() }
+  if is_pressed(edit app, :char('t')) { app.watch_next_target(app.stage()) }
   if is_pressed(edit app, :escape) { app.stop_watching() }
   if app.is_playing and ui.every("playback", frame_time) { app.play_frame() }
 }
