@@ -1,3 +1,4 @@
+import ./model
 import ./player { Player, down, end, escape, home, left, right, screen_after, script_after, up }
 
 test "a joystick key sets the next frame and plays it" {
@@ -20,6 +21,13 @@ test "Backspace rubs out the frame that was just played" {
   expect script_after("adw{left}\x7f") == ("<.^.....", 1)
   expect script_after("a{left}\x7f") == ("<.......", 0)
   expect script_after("wwwwwwww\x7f") == ("^^^^^^^.", 7)
+}
+
+test "one u takes back a Backspace or a b, and r does it again" {
+  expect ["", "u", "ur"].map(keys => script_after("adw\x7f{keys}").0)
+    == ["<>......", "<>^.....", "<>......"]
+  expect ["", "u", "ur"].map(keys => script_after("wab{keys}").0)
+    == ["^.......", "^<......", "^......."]
 }
 
 test "frames can be inserted, deleted and cleared, and that can be undone" {
@@ -79,4 +87,95 @@ test "with no file, q asks before it loses a script, or a best score" {
   expect not player.press("q" + escape).contains("Quit and lose") and not player.session.has_quit()
   _ = player.press("qy")
   expect player.session.has_quit()
+}
+
+// A plain version of one stage's editor. Each version is a script and a cursor, and `at` is the
+// current one.
+data PlainEditor {
+  stage: Size,
+  versions: List<(List<Stick>, Int)>,
+  at: Size = 0,
+  best: List<Stick>,
+}
+
+fn PlainEditor.new(stage: Size) -> PlainEditor {
+  idle = List.filled(stages[stage].targets[0].script.size, Stick.center)
+  PlainEditor { stage, versions: [(idle, 0)], best: idle }
+}
+
+fn PlainEditor.score(self, script: [Stick]) -> Int {
+  model.snapshots(stages[@stage].layout, script)[script.size].score
+}
+
+fn PlainEditor.move_to(edit self, cursor: Int) { @versions[@at].1 = cursor.clamp(0, @best.size) }
+
+// The script is cut or padded to the demo's length.
+fn PlainEditor.write(edit self, sticks: [Stick]) {
+  script = List.filled_by(@best.size, at => sticks.get(at) else :center)
+  if script == @versions[@at].0 { return }
+  @versions = @versions[..@at + 1] + [(script, @versions[@at].1)]
+  @at += 1
+  if @score(script) > @score(@best) { @best = script }
+}
+
+fn PlainEditor.press(edit self, key: Str) {
+  (script, cursor) = copy @versions[@at]
+  played = script[..cursor]
+  later = script[min(cursor + 1, script.size)..]
+  match key {
+    "s" | "a" | "d" | "w" => {
+      @write(played + [Stick.all["sadw".find(key[0]) else panic("no stick")]] + later)
+      @move_to(cursor + 1)
+    }
+    "\x7f" => if cursor > 0 {
+      @move_to(cursor - 1)
+      @write(script[..cursor - 1] + [Stick.center] + script[cursor..])
+    }
+    "i" => @write(played + [Stick.center] + script[cursor..])
+    "x" => @write(played + later)
+    "c" => @write(played)
+    "b" => @write(@best)
+    "u" => @at = max(@at - 1, 0)
+    "r" => @at = min(@at + 1, @versions.size - 1)
+    else => @move_to(if key == left { cursor - 1 } else if key == home { 0 } else { script.size })
+  }
+}
+
+// Undo is here twice, so that runs of it are common.
+const some_keys: List<Text> = [
+  "w",
+  "a",
+  "u",
+  "\x7f",
+  "b",
+  "r",
+  "d",
+  "s",
+  "i",
+  "x",
+  "c",
+  "u",
+  left,
+  home,
+  end,
+  "1",
+  "2",
+]
+
+type KeyChoice = Int where 0 <= it < some_keys.size
+
+test "the editing keys agree with a plain list of versions" (choices: [KeyChoice; 40]) {
+  var player = Player.new(), plain = [PlainEditor.new(0), PlainEditor.new(1)], stage = 0
+  for choice in choices {
+    key = some_keys[choice]
+    player.press_unseen(key)
+    if key.to_int() is some(number) { stage = number - 1 } else { plain[stage].press(key) }
+
+    expect player.app.stage_index == stage
+    for index, expected in plain {
+      editor = player.app.editors[index]
+      expect (editor.replay.script, editor.cursor) == expected.versions[expected.at]
+      expect editor.best.script == expected.best
+    }
+  }
 }

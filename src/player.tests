@@ -1,6 +1,7 @@
 // Plays the game in tests, with no terminal.
 import extra/term_ui as ui
 import ./app { App }
+import ./keys as bindings
 import ./view
 
 pub const up = "\x1b[A"
@@ -22,6 +23,14 @@ pub fn Player.press(edit self, keys: Str) -> Text {
   @session.send_keys(keys)
   frame = @session.render((edit provider) => with ui.View = edit provider { view.show(edit @app) })
   frame.text()
+}
+
+// This is much quicker than `press`, as it draws nothing.
+pub fn Player.press_unseen(edit self, keys: Str) {
+  @session.send_keys(keys)
+  _ = @session.render((edit provider) => with ui.View = edit provider {
+    bindings.handle(edit @app)
+  })
 }
 
 // Lets time pass, a tenth of a second at a time.
