@@ -65,6 +65,7 @@ pub fn Editor.new(replay: Replay) -> Editor {
 
 pub fn Editor.resume(replay: Replay, best: Replay) -> Editor {
   require replay.layout == best.layout
+  claim result.replay.script == replay.script and result.best.score() >= best.score()
 
   var editor = Editor.new(best)
   editor.load(Version { script: replay.script, cursor: 0 })

@@ -49,3 +49,10 @@ test "a power cut during a save leaves the old scripts or the new ones" {
   Disk.restart(each(0..10))
   expect load("demo.json")[0].best.score() is 700 | 1000
 }
+
+// This would also fail if two stages had the same name.
+test "every stage gets back its own scripts" {
+  editors = stages.map(stage => Editor.resume(stage.targets[0], stage.targets[2]))
+  for index, stage in stages { save("demo.json", stage, editors[index]) }
+  expect load("demo.json") == editors
+}

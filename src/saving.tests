@@ -85,3 +85,39 @@ test "scripts that can't be saved at the end are printed" with scenarios {
     expect process.terminal_output().contains("One Bad Apple: script ^<......  best ^.......")
   })
 }
+
+type Interruption = control_c | terminate | hang_up | closed_terminal
+
+test "her last edit is saved however the program is interrupted" with scenarios {
+  scenarios.run(main.main, autostart: false, () => {
+    first = start()
+    press(first, "\rwa", "stick ^<.")
+    expect read_file("demo.json") is none  // The timer hasn't saved it yet.
+    match each(Interruption.all) {
+      :control_c => first.type_text("\x03")
+      :terminate => first.signal(:term)
+      :hang_up => first.signal(:hup)
+      :closed_terminal => {
+        first.close_output()
+        first.close_input()
+      }
+    }
+
+    expect first.wait_for_exit(10s) is not none
+    second = start()
+    press(second, "1", "stick ^<.")
+    expect screen(second).contains("your best 1000")
+  })
+}
+
+test "two copies that save one stage at once keep the better best script" with scenarios {
+  scenarios.run(main.main, autostart: false, () => {
+    copies = [start(), start()]
+    winner = each(0, 1)
+    press(copies[winner], "\rwa", "your best 1000")
+    press(copies[1 - winner], "\raaa", "your best 700")
+    for process in copies { process.type_text("q") }
+    for process in copies { expect process.wait_for_exit(5s) == 0 }
+    press(start(), "1", "your best 1000")
+  })
+}
