@@ -1,3 +1,5 @@
+import ./game { Stick }
+import ./model
 import ./replay { Replay }
 import ./stages { stages }
 
@@ -30,4 +32,30 @@ test "every stage's script fits, and so does the cursor at its end" {
     expect lines[1] == " stick {replay.letters()}"
     expect lines[4].contains("the end") and lines[4].contains("▲")
   }
+}
+
+test "any script's drops and landings are those of the plain model" (sticks: [Stick; 36]) {
+  layout = stages[each(0..stages.size)].layout
+  script = sticks[..layout.frame_count()]
+  var drops = " drops ", lands = " lands "
+  for now in model.snapshots(layout, script)[1..] {
+    drop = now.draws.first_where(used => used.user == :drop)
+    drops += drop.map(used => ["×", "•", "●", "◆"][Int(model.kind_for(used.number))]) else " "
+
+    caught = now.outcomes.filter(outcome => outcome.fate == :caught)
+    lost = now.outcomes.filter(outcome => outcome.fate != :caught)
+    is_flawed = caught.any(outcome => outcome.fruit.kind == :rotten)
+      or lost.any(outcome => outcome.fruit.kind != :rotten)
+    lands += if is_flawed {
+      "!"
+    } else if caught.size > 0 {
+      "+"
+    } else if lost.size > 0 {
+      "-"
+    } else {
+      " "
+    }
+  }
+
+  expect lines_at(Replay.new(layout, script), 0)[2..4] == [drops.trim_end(), lands.trim_end()]
 }

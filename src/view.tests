@@ -1,10 +1,49 @@
-import ./player { Player, end, home, screen_after }
+import ./editor { Editor }
+import ./player { Player, end, home, right, screen_after }
 
 test "the cabinet shows the frame at the cursor" {
   expect screen_after("").contains("FRAME 00/08")
   expect screen_after("ssss").lines()[4].starts_with("║                 \{×}")
   expect screen_after("wsss").lines()[4].starts_with("║                 «◆»")
   expect screen_after("wsssssss").contains("SCORE 1000")
+}
+
+// The part of the screen that has this top left corner and size.
+fn crop(shown: Str, corner: (Size, Size), size: (Size, Size)) -> List<Text> {
+  lines = shown.lines()
+  List.filled_by(size.1, row => {
+    cells = Text(lines.get(corner.1 + row) else "").pad_end(corner.0 + size.0).char_list()
+    cells[corner.0..corner.0 + size.0].map(cell => "{cell}").join("")
+  })
+}
+
+fn expect_panel(shown: Str, corner: (Size, Size), size: (Size, Size), draw: fn(edit Frame)) {
+  var alone = Frame.new((size.0, size.1))
+  draw(edit alone)
+  expect crop(shown, corner, size) == crop(alone.text(), (0, 0), size)
+}
+
+// The panels' own tests say what's in them. This one checks that it reaches the screen.
+test "every panel is whole, and shows the run that she's looking at" {
+  stage = stages[7]
+  own = stage.targets[1]
+  (keys, name, run) = each(("", "your script", own), ("t", "recording", stage.targets[2]))
+  var player = Player.new(), editor = Editor.new(run)
+  var shown = player.press("8{own.letters()}{keys}{home}")
+  for cursor in 0..=36 {
+    editor.go_to(cursor)
+    expect_panel(shown, (0, 1), (43, 11), (edit panel) => {
+      cabinet.draw(edit panel, "FRUIT HOPPER · Saturday Night", run.worlds[cursor], 36)
+    })
+
+    expect_panel(shown, (44, 1), (36, 19), (edit panel) => number_list.draw(edit panel, editor))
+    expect_panel(shown, (0, 13), (44, 5), (edit panel) => timeline.draw(edit panel, editor))
+    expect_panel(shown, (0, 18), (43, 2), (edit panel) => {
+      scoreboard.draw(edit panel, stage, name, run, own)
+    })
+
+    shown = player.press(right)
+  }
 }
 
 test "a small terminal is asked to grow, and q still quits" {
@@ -27,6 +66,11 @@ test "typing in any recorded run earns exactly its score and its stars" {
   expect shown.contains("SCORE {target.score()} ") and shown.contains("your best {target.score()} ")
   expect shown.contains(" {"★".repeat(star + 1)} {target.score()}")
   expect shown.contains("{index + 1}{["★☆☆", "★★☆", "★★★"][star]}")
+}
+
+test "only the targets that she has reached have their stars filled" {
+  expect screen_after("").contains("targets   ☆ 500   ☆☆ 700   ☆☆☆ 1000")
+  expect screen_after("aaa").contains("targets   ★ 500   ★★ 700   ☆☆☆ 1000")
 }
 
 test "stars are kept after a worse edit, and b brings the best script back" {
