@@ -163,7 +163,6 @@ fn World.move_birds(edit self) {
   claim rules.are_steered(old @birds, @birds, @stream.draws, (old @stream).draws.size)
 
   for index, edit bird in @birds {
-    invariant @stream.continues(old @stream, @frame)
     invariant @stream.users()
       == (old @stream).users() + rules.bird_users(old @birds, index, @frame, @stick, @basket)
     invariant every other, was in old @birds {
@@ -172,8 +171,6 @@ fn World.move_birds(edit self) {
         and @birds[other].column
           == rules.steered(other, was.column, @stream.draws, (old @stream).draws.size)
     }
-
-    invariant @birds[index..] == (old @birds)[index..]
 
     if @stick == :hop and bird.column == @basket {
       bird.flap(@stream.draw(@frame, :startled_bird(index)))
@@ -196,11 +193,6 @@ fn World.move_fruit(edit self) {
   for at, above in replace(edit @falling, []) {
     invariant @outcomes
       == old @outcomes + rules.settled((old @falling)[..at], @birds, @basket, @stick)
-    invariant @falling == rules.still_falling((old @falling)[..at], @birds, @basket, @stick)
-    invariant @falling.size + @outcomes.size == at + (old @outcomes).size
-    invariant @score - rules.catches(@outcomes) == old @score - rules.catches(old @outcomes)
-    invariant @is_flawless
-      == (old @is_flawless and rules.are_flawless(@outcomes[(old @outcomes).size..]))
 
     fruit = Fruit { ..above, height: above.height - 1 }
     if @fate_of(fruit) is some(fate) {

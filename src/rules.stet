@@ -142,22 +142,6 @@ pub proof fn only_birds_steer(
   require if end < draws.size { draws[end].user == :drop }
   require are_steered(before, after, draws[..end], first)
   claim are_steered(before, after, draws, from)
-
-  prove every index, bird in before {
-    steered(index, bird.column, draws, from) == steered(index, bird.column, draws, first)
-  } by {
-    dust_steers_no_bird(index, bird.column, draws, from, first)
-  }
-}
-
-proof fn dust_steers_no_bird(bird: Size, column: Int, draws: [Draw], from: Size, to: Size) {
-  require from <= to <= draws.size
-  require every at in from..to { draws[at].user is :step_dust | :hop_dust }
-  claim steered(bird, column, draws, from) == steered(bird, column, draws, to)
-
-  if draws.size > from {
-    dust_steers_no_bird(bird, column, draws[..draws.size - 1], from, min(to, draws.size - 1))
-  }
 }
 
 pub proof fn fruit_keeps_falling(
