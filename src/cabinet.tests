@@ -89,6 +89,19 @@ test "a fruit that's caught in a hop is in the basket, whether the hop is early 
   expect after_last_hop(stages[0].layout, each("^.....^.", "^......^")) == ["500", "╘◆╛", `\Ö/`]
 }
 
+test "the ground lights the columns that fruit is falling toward" {
+  run = stages[7].targets[2]
+  for world in run.worlds {
+    var frame = Frame.new((width, height))
+    draw(edit frame, "", world, run.script.size)
+    lights = frame.runs()[9].filter(part => part.style.reverse).map(part => part.text).join("")
+    columns = List
+      .filled_by(10, column => column)
+      .filter(column => world.falling.any(fruit => fruit.column == column))
+    expect lights == columns.map(column => " {column} ").join("")
+  }
+}
+
 test "a catch's points have their sign" {
   expect lines_of(Replay.idle(stages[0].layout), 8)[6].contains(" -200 ")
   expect lines_of(stages[0].targets[2], 8)[6].contains(" +500 ")

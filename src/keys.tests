@@ -1,3 +1,4 @@
+import random
 import ./model
 import ./player { Player, down, end, escape, home, left, right, screen_after, script_after, up }
 
@@ -26,7 +27,7 @@ test "Backspace rubs out the frame that was just played" {
 test "one u takes back a Backspace or a b, and r does it again" {
   expect ["", "u", "ur"].map(keys => script_after("adw\x7f{keys}").0)
     == ["<>......", "<>^.....", "<>......"]
-  expect ["", "u", "ur"].map(keys => script_after("wab{keys}").0)
+  expect ["", "u", "ur"].map(keys => script_after("wa{home}b{keys}").0)
     == ["^.......", "^<......", "^......."]
 }
 
@@ -162,12 +163,11 @@ const some_keys: List<Text> = [
   "2",
 ]
 
-type KeyChoice = Int where 0 <= it < some_keys.size
-
-test "the editing keys agree with a plain list of versions" (choices: [KeyChoice; 40]) {
+test "the editing keys agree with a plain list of versions" (seed: u64) {
+  var rng = random.new(seed)
   var player = Player.new(), plain = [PlainEditor.new(0), PlainEditor.new(1)], stage = 0
-  for choice in choices {
-    key = some_keys[choice]
+  for _ in 0..100 {
+    key = some_keys[rng.below(some_keys.size)]
     player.press_unseen(key)
     if key.to_int() is some(number) { stage = number - 1 } else { plain[stage].press(key) }
 

@@ -121,3 +121,12 @@ test "two copies that save one stage at once keep the better best script" with s
     press(start(), "1", "your best 1000")
   })
 }
+
+test "a best script is saved even if she undoes it at once" with scenarios {
+  scenarios.run(main.main, autostart: false, () => {
+    first = start()
+    press(first, "\rwu", "your best 1000")
+    quit(first)
+    press(start(), "1", "your best 1000")
+  })
+}

@@ -19,6 +19,11 @@ test "doing nothing earns no star" {
   }
 }
 
+test "a run that's 100 short of a target doesn't earn its star" {
+  run = Replay.from_letters(stages[0].layout, "^^.>>>>.") else panic("no script")
+  expect run.score() == 600 and stages[0].stars_for(run) == 1
+}
+
 // What the demo would score if all went well from here, and every drop to come were golden.
 fn score_limit(layout: Layout, world: World) -> Int {
   is_bonus_open = world.is_flawless and world.frame < layout.frame_count()

@@ -76,6 +76,7 @@ test "only the targets that she has reached have their stars filled" {
 test "stars are kept after a worse edit, and b brings the best script back" {
   worse = screen_after("w{home}s")
   expect worse.contains("your script -200 flawed") and worse.contains("1★★★")
+  expect worse.contains("your best 1000") and worse.contains("★ 500   ★★ 700   ★★★ 1000")
   expect screen_after("w{home}sb").contains("your script 1000 flawless")
 }
 
