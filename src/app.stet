@@ -139,6 +139,9 @@ fn App.edit_script(edit self, change: fn(edit Editor) -> Text) {
 }
 
 pub fn App.apply(edit self, change: Edit) {
+  // The cursor doesn't go back, so App's claims keep every frame that was behind it.
+  claim every index, earlier in old @editors { @editors[index].cursor >= earlier.cursor }
+
   @edit_script((edit editor) => {
     if editor.is_at_end() { return "The demo is over. Step back to change it." }
     editor.apply(change)
@@ -148,6 +151,9 @@ pub fn App.apply(edit self, change: Edit) {
 
 // Takes back the frame that was just played, and centers its stick.
 pub fn App.rub_out(edit self) {
+  // The cursor goes back no further, so App's claims keep every frame before that one.
+  claim every index, earlier in old @editors { @editors[index].cursor >= earlier.cursor - 1 }
+
   @edit_script((edit editor) => {
     if editor.cursor == 0 { return "No frame has been played yet." }
     editor.go_to(editor.cursor - 1)

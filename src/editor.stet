@@ -96,6 +96,9 @@ pub fn Editor.apply(edit self, change: Edit) {
     }
   }
 
+  claim @cursor
+    == old @cursor + if change is :set(_) and not (old self).is_at_end() { 1 } else { 0 }
+
   if @is_at_end() { return }
 
   spec before = @replay

@@ -74,6 +74,9 @@ pub fn Outcome.points(self) -> Int {
 pub fn Layout.frame_count(self) -> Size { (@drop_frames.max() else 0) + drop_height }
 
 pub fn Layout.first_world(self) -> World {
+  claim result.basket == @start and result.birds == @birds
+  claim result.falling.is_empty() and result.outcomes.is_empty() and result.stream.draws.is_empty()
+
   World { basket: @start, birds: @birds, stream: Stream.new(@seed) }
 }
 

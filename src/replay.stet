@@ -79,7 +79,11 @@ pub fn Replay.is_idle(self) -> Bool { @script.all(stick => stick == :center) }
 
 pub fn Replay.last_world(self) -> read World { @worlds[@script.size] }
 
-pub fn Replay.score(self) -> Int { @last_world().score }
+pub fn Replay.score(self) -> Int {
+  claim result == catches(@worlds) + if is_flawless(@worlds) { 500 } else { 0 }
+
+  @last_world().score
+}
 
 // Two scripts that begin alike play alike until they differ.
 pub proof fn same_start_same_frames(a: Replay, b: Replay, frames: Size) {
