@@ -193,10 +193,7 @@ fn World.move_fruit(edit self) {
   claim @score - rules.catches(@outcomes) == old @score - rules.catches(old @outcomes)
   claim @is_flawless == (old @is_flawless and rules.are_flawless(@outcomes[(old @outcomes).size..]))
 
-  for at, above in replace(edit @falling, []) {
-    invariant @outcomes
-      == old @outcomes + rules.settled((old @falling)[..at], @birds, @basket, @stick)
-
+  for above in replace(edit @falling, []) {
     fruit = Fruit { ..above, height: above.height - 1 }
     if @fate_of(fruit) is some(fate) {
       @settle(Outcome { fruit, fate })
