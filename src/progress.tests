@@ -29,12 +29,20 @@ test "a script that was improved by hand in the file becomes the best" {
   expect editor_for("^.......", "........").best.score() == 1000
 }
 
+test "and a save doesn't lose it" {
+  io.save("demo.json", `{"stages": {"One Bad Apple": {"current": "^.......", "best": "........"}}}`)
+  save("demo.json", stages[0], editor_for("<<<.....", "<<<....."))
+  expect scripts_of(load("demo.json")[0]) == Scripts { current: "<<<.....", best: "^......." }
+}
+
 test "a damaged file is refused, and never overwritten" {
   contents = each(
     "",
     "my notes",
     `{"score": 9}`,
     `{"stages": {"One Bad Apple": {"current": "........", "best": "^"}}}`,
+    `{"stages": {"One Bad Apple": {"current": "^", "best": "........"}}}`,
+    `{"stages": {"Dusty Boots": {"current": "^", "best": "^"}}}`,
   )
   Fs.files["demo.json"] = copy contents.bytes
   expect load("demo.json") fails Damaged { .. }
