@@ -64,3 +64,46 @@ test "every stage gets back its own scripts" {
   for index, stage in stages { save("demo.json", stage, editors[index]) }
   expect load("demo.json") == editors
 }
+
+// A script in a file that anyone may have written.
+type Written = idle | one_star | two_stars | three_stars | too_short | unknown_letter
+
+fn Written.letters(self, stage: Stage) -> Text {
+  idle = Replay.idle(stage.layout).letters()
+  match self {
+    :idle => idle
+    :one_star => stage.targets[0].letters()
+    :two_stars => stage.targets[1].letters()
+    :three_stars => stage.targets[2].letters()
+    :too_short => idle[1..]
+    :unknown_letter => "w{idle[1..]}"
+  }
+}
+
+test "a save refuses just the files that a load does, and lowers no best score in the rest" (
+  entries: [(Written, Written)?; 2],
+) {
+  var progress = Progress {}
+  for index, entry in entries {
+    (current, best) = entry else continue
+    stage = stages[index]
+    progress.stages[stage.name] = Scripts {
+      current: current.letters(stage),
+      best: best.letters(stage),
+    }
+  }
+
+  contents = json.encode(progress)
+  io.save("demo.json", contents)
+  editor = Editor.new(stages[0].targets[each(0..3)])
+  before = load("demo.json") catch Damaged(_) {
+    expect save("demo.json", stages[0], editor) fails Damaged { .. }
+    expect io.read("demo.json") == contents
+    return
+  }
+
+  save("demo.json", stages[0], editor)
+  after = load("demo.json")
+  expect after[0].replay == editor.replay and after[1..] == before[1..]
+  expect after[0].best.score() == max(before[0].best.score(), editor.best.score())
+}
