@@ -27,6 +27,33 @@ pub fn scripts_of(editor: Editor) -> Scripts {
 // Returns an editor for each stage. A missing file means a new player.
 pub fn load(path: Path) -> List<Editor> {
   progress = decode(io.read(path)) catch io.Error { reason: :missing, .. } { Progress {} }
+  editors_in(progress)
+}
+
+// Another copy of the program may share the file, so this leaves the other stages as they are
+// there, and keeps the file's best script if it's the better one.
+pub fn save(path: Path, stage: Stage, editor: Editor) {
+  io.update(path, wait: 1s, contents => {
+    var progress = if contents is some(bytes) { decode(bytes) } else { Progress {} }
+    var scripts = scripts_of(editor)
+    for index, saved in editors_in(progress) {
+      if stages[index].name == stage.name and saved.best.score() > editor.best.score() {
+        scripts.best = saved.best.letters()
+      }
+    }
+
+    progress.stages[stage.name] = scripts
+    concat([json.pretty(json.encode(progress)), "\n"])
+  })
+}
+
+fn decode(bytes: [u8]) -> Progress {
+  json.decode_saved<Progress>(bytes) catch e { fail Damaged { reason: "{e}" } }
+}
+
+// Plays every stage's scripts. Loading and saving both read the file this way, so they agree on
+// whether it's damaged, and on its best scores.
+fn editors_in(progress: Progress) -> List<Editor> {
   var editors = List<Editor>()
   for stage in stages {
     editors.push(
@@ -39,26 +66,6 @@ pub fn load(path: Path) -> List<Editor> {
   }
 
   editors
-}
-
-// Another copy of the program may share the file, so this leaves the other stages as they are
-// there, and keeps the file's best script if it's the better one.
-pub fn save(path: Path, stage: Stage, editor: Editor) {
-  io.update(path, wait: 1s, contents => {
-    var progress = if contents is some(bytes) { decode(bytes) } else { Progress {} }
-    var scripts = scripts_of(editor)
-    if progress.stages.get(stage.name) is some(saved)
-        and play(stage, saved.best).score() > editor.best.score() {
-      scripts.best = saved.best
-    }
-
-    progress.stages[stage.name] = scripts
-    concat([json.pretty(json.encode(progress)), "\n"])
-  })
-}
-
-fn decode(bytes: [u8]) -> Progress {
-  json.decode_saved<Progress>(bytes) catch e { fail Damaged { reason: "{e}" } }
 }
 
 fn play(stage: Stage, letters: Str) -> Replay {
