@@ -77,6 +77,22 @@ test "a save that fails is shown, and tried until it works" with scenarios {
   })
 }
 
+test "if she removes a damaged file, every stage is saved in the new one" with scenarios {
+  scenarios.run(main.main, autostart: false, () => {
+    first = start()
+    press(first, "\rw", "1★★★")
+    expect becomes_true(1s, () => read_file("demo.json") is not none)
+    write_file("demo.json", "my notes")
+    press(first, "2aa", "Not saved")
+    scenarios.remove_file("demo.json")
+    quit(first)
+
+    second = start()
+    press(second, "2", "stick <<.")
+    expect screen(second).contains("1★★★")
+  })
+}
+
 test "scripts that can't be saved at the end are printed" with scenarios {
   scenarios.run(main.main, autostart: false, () => {
     process = start("no-such-folder/demo.json")
