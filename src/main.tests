@@ -1,6 +1,7 @@
 // These tests run the real main on a fake terminal. Time is simulated, so waiting takes no time.
+import random
 import sockets { FakeSignals }
-import system { FakeEnv, FakeLog, FakeStdin, FakeStdout }
+import system { FakeDisk, FakeEnv, FakeLog, FakeStdin, FakeStdout }
 import unix { FakeTerminal }
 
 with Env = FakeEnv.new(),
@@ -35,4 +36,36 @@ test "the terminal is put back after SIGTERM" {
 test "it says so if there's no terminal" {
   Terminal.attached = false
   expect main() == 1 and Log.lines.any(line => line.contains("can't use the terminal"))
+}
+
+type Step = step_left | hop | clear | undo | other_stage | save | lose_file
+
+test "after a save, the file has every script, whatever came before" (seed: u64)
+    with Fs, Disk, FileInfo, FileControl = FakeDisk.new() {
+  var rng = random.new(seed), state = State.new("demo.json")
+  for _ in 0..30 {
+    match Step.all[rng.below(Step.all.size)] {
+      :step_left => state.app.apply(:set(:left))
+      :hop => state.app.apply(:set(:hop))
+      :clear => {
+        state.app.go_to(0)
+        state.app.apply(:clear_rest)
+      }
+      :undo => state.app.undo()
+      :other_stage => state.app.choose_stage(rng.below(2))
+      :save => {
+        state.save("demo.json")
+        expect progress.load("demo.json").map(editor => progress.scripts_of(editor))
+          == state.app.editors.map(editor => progress.scripts_of(editor))
+      }
+      :lose_file => {
+        io.remove("demo.json")
+
+        // Nothing is written until a script changes, so she edits a stage that she never undoes.
+        state.app.choose_stage(7)
+        state.app.apply(:set(:hop))
+        state.app.choose_stage(0)
+      }
+    }
+  }
 }
