@@ -25,5 +25,6 @@
 - A caught fruit is shown in the basket. Its points are shown above that, unless they'd hide a bird or another fruit.
 - The undo history is kept for each stage, and isn't saved.
 - If two copies share a file, a stage keeps the script that was saved last, and the better of their best scripts.
+- If the file is removed or replaced while the program runs, the next save puts back each stage that it lacks, and any better best script. Nothing is written until a script changes.
 - A file that can't be read as progress is refused and never overwritten. A failed save is shown and tried again, and if the last one fails, the unsaved scripts are printed and the exit code is 1.
 - With no file, `q` asks before it loses a script. Ctrl-C doesn't ask.

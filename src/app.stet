@@ -58,9 +58,7 @@ pub fn App.resume(editors: [Editor]) -> App {
   App { editors, has_file: true }
 }
 
-pub fn App.has_work(self) -> Bool {
-  @editors.any(editor => not editor.replay.is_idle() or not editor.best.is_idle())
-}
+pub fn App.has_work(self) -> Bool { @editors.any(editor => editor.has_work()) }
 
 // The methods that edit an App don't call this, since their proofs would then have to work through
 // every recorded run, which takes minutes and fails.

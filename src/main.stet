@@ -42,10 +42,11 @@ fn State.unsaved_stages(self) -> List<Size> {
 }
 
 fn State.save(edit self, path: Path) {
-  for index in @unsaved_stages() {
-    progress.save(path, stages[index], @app.editors[index])
-    @saved[index] = progress.scripts_of(@app.editors[index])
-  }
+  edited = @unsaved_stages()
+  if edited.is_empty() { return }
+
+  progress.save(path, @app.editors, edited)
+  for index in edited { @saved[index] = progress.scripts_of(@app.editors[index]) }
 }
 
 // She can play on after a failure, and the save is tried again.

@@ -30,19 +30,24 @@ pub fn load(path: Path) -> List<Editor> {
   editors_in(progress)
 }
 
-// Another copy of the program may share the file, so this leaves the other stages as they are
-// there, and keeps the file's best script if it's the better one.
-pub fn save(path: Path, stage: Stage, editor: Editor) {
+// Merges her editors into the file, which may have been removed or replaced, or may be shared with
+// another copy of the program. A stage that's already there keeps its script unless it's one of
+// those that she has `edited`, and keeps its best script unless she has a better one.
+pub fn save(path: Path, editors: [Editor], edited: [Size]) {
   io.update(path, wait: 1s, contents => {
     var progress = if contents is some(bytes) { decode(bytes) } else { Progress {} }
-    var scripts = scripts_of(editor)
     for index, saved in editors_in(progress) {
-      if stages[index].name == stage.name and saved.best.score() > editor.best.score() {
-        scripts.best = saved.best.letters()
+      name = stages[index].name
+      own = editors[index]
+      if progress.stages.has(name) {
+        current = if edited.has(index) { own.replay } else { saved.replay }
+        best = if own.best.score() > saved.best.score() { own.best } else { saved.best }
+        progress.stages[name] = Scripts { current: current.letters(), best: best.letters() }
+      } else if own.has_work() {
+        progress.stages[name] = scripts_of(own)
       }
     }
 
-    progress.stages[stage.name] = scripts
     concat([json.pretty(json.encode(progress)), "\n"])
   })
 }

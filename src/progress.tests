@@ -6,23 +6,40 @@ fn editor_for(current: Str, best: Str) -> Editor {
   Editor.resume(play(stages[0], current), play(stages[0], best))
 }
 
+// Saves as a copy of the program would in which she has played only this stage.
+fn save_stage(index: Size, editor: Editor) {
+  var editors = editors_in(Progress {})
+  editors[index] = editor
+  save("demo.json", editors, [index])
+}
+
 test "a missing file is a new player" {
   expect load("demo.json").map(editor => editor.replay)
     == stages.map(stage => Replay.idle(stage.layout))
 }
 
 test "both scripts come back" {
-  save("demo.json", stages[0], editor_for("<.......", "^......."))
+  save_stage(0, editor_for("<.......", "^......."))
   expect scripts_of(load("demo.json")[0]) == Scripts { current: "<.......", best: "^......." }
 }
 
 test "a save keeps other stages, and a better script that's already there" {
-  save("demo.json", stages[0], editor_for("^.......", "^......."))
-  save("demo.json", stages[1], Editor.new(stages[1].targets[0]))
-  save("demo.json", stages[0], editor_for("<.......", "<<<....."))
+  save_stage(0, editor_for("^.......", "^......."))
+  save_stage(1, Editor.new(stages[1].targets[0]))
+  save_stage(0, editor_for("<.......", "<<<....."))
   editors = load("demo.json")
   expect scripts_of(editors[0]) == Scripts { current: "<.......", best: "^......." }
   expect editors[1].replay == stages[1].targets[0]
+}
+
+test "a stage that she hasn't edited keeps the file's script, and the better best one" {
+  (in_file, own) = each(("<<<.....", "^......."), ("^.......", "<<<....."))
+  save_stage(0, editor_for("<.......", in_file))
+  var editors = editors_in(Progress {})
+  editors[0] = editor_for(">.......", own)
+  editors[1] = Editor.new(stages[1].targets[0])
+  save("demo.json", editors, [1])
+  expect scripts_of(load("demo.json")[0]) == Scripts { current: "<.......", best: "^......." }
 }
 
 test "a script that was improved by hand in the file becomes the best" {
@@ -31,7 +48,7 @@ test "a script that was improved by hand in the file becomes the best" {
 
 test "and a save doesn't lose it" {
   io.save("demo.json", `{"stages": {"One Bad Apple": {"current": "^.......", "best": "........"}}}`)
-  save("demo.json", stages[0], editor_for("<<<.....", "<<<....."))
+  save_stage(0, editor_for("<<<.....", "<<<....."))
   expect scripts_of(load("demo.json")[0]) == Scripts { current: "<<<.....", best: "^......." }
 }
 
@@ -46,14 +63,14 @@ test "a damaged file is refused, and never overwritten" {
   )
   Fs.files["demo.json"] = copy contents.bytes
   expect load("demo.json") fails Damaged { .. }
-  expect save("demo.json", stages[0], editor_for("^.......", "^.......")) fails Damaged { .. }
+  expect save_stage(0, editor_for("^.......", "^.......")) fails Damaged { .. }
   expect io.read_text("demo.json") == contents
 }
 
 test "a power cut during a save leaves the old scripts or the new ones" {
-  save("demo.json", stages[0], editor_for("<<<.....", "<<<....."))
+  save_stage(0, editor_for("<<<.....", "<<<....."))
   Disk.power_loss_after = each(0..10)
-  save("demo.json", stages[0], editor_for("^.......", "^.......")) catch io.Error(_) {}
+  save_stage(0, editor_for("^.......", "^.......")) catch io.Error(_) {}
   Disk.restart(each(0..10))
   expect load("demo.json")[0].best.score() is 700 | 1000
 }
@@ -61,7 +78,7 @@ test "a power cut during a save leaves the old scripts or the new ones" {
 // This would also fail if two stages had the same name.
 test "every stage gets back its own scripts" {
   editors = stages.map(stage => Editor.resume(stage.targets[0], stage.targets[2]))
-  for index, stage in stages { save("demo.json", stage, editors[index]) }
+  for index, editor in editors { save_stage(index, editor) }
   expect load("demo.json") == editors
 }
 
@@ -97,12 +114,12 @@ test "a save refuses just the files that a load does, and lowers no best score i
   io.save("demo.json", contents)
   editor = Editor.new(stages[0].targets[each(0..3)])
   before = load("demo.json") catch Damaged(_) {
-    expect save("demo.json", stages[0], editor) fails Damaged { .. }
+    expect save_stage(0, editor) fails Damaged { .. }
     expect io.read("demo.json") == contents
     return
   }
 
-  save("demo.json", stages[0], editor)
+  save_stage(0, editor)
   after = load("demo.json")
   expect after[0].replay == editor.replay and after[1..] == before[1..]
   expect after[0].best.score() == max(before[0].best.score(), editor.best.score())
