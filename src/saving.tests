@@ -93,6 +93,23 @@ test "if she removes a damaged file, every stage is saved in the new one" with s
   })
 }
 
+test "an edit that's undone after its save failed doesn't stay in the file" with scenarios {
+  scenarios.run(main.main, autostart: false, () => {
+    first = start()
+    press(first, "\raaa", "stick <<<.")
+    expect becomes_true(1s, () => read_file("demo.json") is not none)
+    scenarios.wait(1s)
+
+    // The new file takes the old one's place, and then the folder can't be synced.
+    scenarios.set_disk_fault(:error_after(1))
+    press(first, "\x1b[Hc", "Not saved")
+    scenarios.set_disk_fault(:ok)
+    press(first, "u", "stick <<<.")
+    quit(first)
+    press(start(), "", "stick <<<.")
+  })
+}
+
 test "scripts that can't be saved at the end are printed" with scenarios {
   scenarios.run(main.main, autostart: false, () => {
     process = start("no-such-folder/demo.json")
