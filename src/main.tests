@@ -38,7 +38,7 @@ test "it says so if there's no terminal" {
   expect main() == 1 and Log.lines.any(line => line.contains("can't use the terminal"))
 }
 
-type Step = step_left | hop | clear | undo | other_stage | save | lose_file
+type Step = step_left | hop | clear | undo | other_stage | save | save_on_failing_disk | lose_file
 
 test "after a save, the file has every script, whatever came before" (seed: u64)
     with Fs, Disk, FileInfo, FileControl = FakeDisk.new() {
@@ -57,6 +57,15 @@ test "after a save, the file has every script, whatever came before" (seed: u64)
         state.save("demo.json")
         expect progress.load("demo.json").map(editor => progress.scripts_of(editor))
           == state.app.editors.map(editor => progress.scripts_of(editor))
+      }
+      :save_on_failing_disk => {
+        state.app.apply(:set(:right))
+        Fs.failing_changes = [rng.below(8)]
+        state.save("demo.json") catch io.Error(_) {}
+        Fs.failing_changes = []
+
+        // She may take back the edit that this was saving.
+        if rng.below(2) == 0 { state.app.undo() }
       }
       :lose_file => {
         io.remove("demo.json")
