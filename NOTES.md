@@ -26,5 +26,5 @@
 - The undo history is kept for each stage, and isn't saved.
 - If two copies share a file, a stage keeps the script that was saved last, and the better of their best scripts.
 - If the file is removed or replaced while the program runs, the next save puts back each stage that it lacks, and any better best script. Nothing is written until a script changes.
-- A file that can't be read as progress is refused and never overwritten. A failed save is shown and tried again, and if the last one fails, the unsaved scripts are printed and the exit code is 1.
+- A file that can't be read as progress is refused and never overwritten. A failed save is shown and tried again, even if its edit has been undone. If the last one fails, the unsaved scripts are printed, and the exit code is 1 unless a signal ended the program.
 - With no file, `q` asks before it loses a script. Ctrl-C doesn't ask.

@@ -23,13 +23,14 @@ Options is cli.Cli { file as "FILE" }
 const time_to_stop = 5s
 const save_interval = 500ms
 
-// `saved` has each stage's scripts as they were when they were last loaded or saved.
-data State { app: App, saved: List<Scripts> }
+// `saved` has each stage's scripts as they were when they were last loaded or saved. It has none
+// after a failed save, which may have left either the old scripts or the new ones.
+data State { app: App, saved: List<Scripts?> }
 
 fn State.new(file: Path?) -> State {
   var app = if file is some(path) { App.resume(progress.load(path)) } else { App.new() }
   if not app.has_work() { app.dialog = :help }
-  State { saved: app.editors.map(editor => progress.scripts_of(editor)), app }
+  State { saved: app.editors.map(editor => some(progress.scripts_of(editor))), app }
 }
 
 fn State.unsaved_stages(self) -> List<Size> {
@@ -45,14 +46,14 @@ fn State.save(edit self, path: Path) {
   edited = @unsaved_stages()
   if edited.is_empty() { return }
 
+  for index in edited { @saved[index] = none }
   progress.save(path, @app.editors, edited)
   for index in edited { @saved[index] = progress.scripts_of(@app.editors[index]) }
 }
 
 // She can play on after a failure, and the save is tried again.
 fn State.autosave(edit self, path: Path) {
-  is_pending = not @unsaved_stages().is_empty() or not @app.warning.is_empty()
-  if is_pending and ui.every("save", save_interval) {
+  if not @unsaved_stages().is_empty() and ui.every("save", save_interval) {
     @app.warning.clear()
     @save(path) catch e { @app.warning = "Not saved: {e}" }
   }
