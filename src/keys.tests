@@ -24,6 +24,10 @@ test "Backspace rubs out the frame that was just played" {
   expect script_after("wwwwwwww\x7f") == ("^^^^^^^.", 7)
 }
 
+test "Backspace works on a terminal that sends Ctrl-H for it" {
+  expect script_after("adw{left}\x08") == ("<.^.....", 1)
+}
+
 test "one u takes back a Backspace or a b, and r does it again" {
   expect ["", "u", "ur"].map(keys => script_after("adw\x7f{keys}").0)
     == ["<>......", "<>^.....", "<>......"]
