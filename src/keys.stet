@@ -1,6 +1,6 @@
 // What each key does.
 import extra/term_ui as ui
-import extra/tui { Key }
+import extra/tui { Key, Mods }
 import ./app { App }
 import ./dialogs
 import ./game { Stick }
@@ -16,8 +16,8 @@ table joystick_key(stick: Stick) -> Char {
 }
 
 // Any key that does something also pauses the playback and clears the notice.
-fn is_pressed(edit app: App, key: Key) -> Bool {
-  if not ui.is_pressed(key) { return false }
+fn is_pressed(edit app: App, key: Key, mods: Mods = :plain) -> Bool {
+  if not ui.is_pressed(key, mods: mods) { return false }
   app.is_playing = false
   app.notice.clear()
   true
@@ -62,7 +62,8 @@ fn handle_edits(edit app: App) {
     }
   }
 
-  if is_pressed(edit app, :backspace) { app.rub_out() }
+  // Some terminals send Ctrl-H for Backspace.
+  if is_pressed(edit app, :backspace) or is_pressed(edit app, :char('h'), :ctrl) { app.rub_out() }
   if is_pressed(edit app, :char('i')) { app.apply(:insert) }
   if is_pressed(edit app, :char('x')) { app.apply(:remove) }
   if is_pressed(edit app, :char('c')) { app.apply(:clear_rest) }
