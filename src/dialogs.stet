@@ -43,7 +43,7 @@ fn show_help(edit app: App) {
       ui.text("""
         1. DUST   Each step or hop uses up a number, even a step against a wall.
         2. BIRDS  On its beat, or if you hop right under it, a bird takes a number
-                  and flaps toward its last digit. It eats any fruit it touches.
+                  and flaps toward its last digit. It eats fruit that falls on it.
         3. DROPS  The first digit picks the fruit and the last its column, so 94
                   is golden, in column 4. It lands {game.drop_height} frames later. A hop can
                   catch it one frame early.

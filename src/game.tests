@@ -74,13 +74,22 @@ test "only a hop right under a bird startles it" {
     == [:hop_dust, :step_dust, :hop_dust, :startled_bird(0), :wandering_bird(0), :drop]
 }
 
-test "a bird snatches a fruit that it touches, which is a flaw unless that's rotten" {
+test "a bird snatches a fruit that falls on it, which is a flaw unless that's rotten" {
   layout = Layout { ..one_drop, birds: [Bird { column: 4, height: 3, period: 99 }] }
   rotten = play(layout, [], 5)
   expect rotten.outcomes[0].fate == :snatched and rotten.is_flawless
 
   golden = play(layout, [:left, :center, :center, :right], 5)
   expect golden.outcomes[0].fate == :snatched and not golden.is_flawless and golden.score == 0
+}
+
+test "a bird that flaps into a fruit from the side misses it" {
+  layout = stages[2].layout
+  before = play(layout, [], 5)
+  after = play(layout, [], 6)
+  fruit = before.falling[0]
+  expect (after.birds[0].column, after.birds[0].height) == (fruit.column, fruit.height)
+  expect after.outcomes.is_empty() and after.falling[0].height == fruit.height - 1
 }
 
 fn expect_every_frame_as_modeled(layout: Layout, sticks: [Stick]) {

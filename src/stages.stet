@@ -51,7 +51,7 @@ pub const stages: List<Stage> = [
   ),
   Stage(
     "Early Bird",
-    "The bird draws a number every second frame, and eats any fruit it touches.",
+    "The bird draws a number every second frame, and eats fruit that falls on it.",
     Layout {
       seed: 31840,
       start: 2,
