@@ -104,7 +104,7 @@ pub const stages: List<Stage> = [
   ),
   Stage(
     "Saturday Night",
-    "The arcade is packed. Six of these nine drops can be golden.",
+    "The arcade is packed. A perfect demo catches six golden fruits in nine drops.",
     Layout {
       seed: 80105,
       start: 5,

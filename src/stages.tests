@@ -13,6 +13,12 @@ test "the recorded runs still score what they did when they were made" {
   ]
 }
 
+test "the last stage's perfect run catches six golden fruits, as its hint says" {
+  outcomes = stages[7].top_target().worlds.flat_map(world => world.outcomes)
+  expect outcomes.count(outcome => outcome.fate == :caught and outcome.fruit.kind == :golden) == 6
+  expect outcomes.size == 9
+}
+
 test "doing nothing earns no star" {
   for stage in stages {
     expect Replay.idle(stage.layout).score() < stage.targets[0].score()

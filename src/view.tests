@@ -46,6 +46,11 @@ test "every panel is whole, and shows the run that she's looking at" {
   }
 }
 
+test "each stage's hint is shown whole" {
+  index = each(0..stages.size)
+  expect screen_after("{index + 1}").contains(stages[index].hint)
+}
+
 test "a small terminal is asked to grow, and q still quits" {
   var player = Player.new(each((79, 24), (80, 23)))
   expect player.press("").contains("Enlarge to 80x24")
