@@ -41,6 +41,13 @@ pub type App {
     every index, earlier in old @editors { @editors[index].keeps_played_frames_of(earlier) }
   }
 
+  // Stepping, playing and watching change no script, and earn no star.
+  claim every pub method except [apply, rub_out, restore_best, undo, redo] {
+    every index, earlier in old @editors {
+      @editors[index].replay == earlier.replay and @editors[index].best == earlier.best
+    }
+  }
+
 pub fn App.new() -> App {
   App { editors: stages.map(stage => Editor.new(Replay.idle(stage.layout))) }
 }
@@ -139,6 +146,12 @@ fn App.edit_script(edit self, change: fn(edit Editor) -> Text) {
 pub fn App.apply(edit self, change: Edit) {
   // The cursor doesn't go back, so App's claims keep every frame that was behind it.
   claim every index, earlier in old @editors { @editors[index].cursor >= earlier.cursor }
+
+  // The stick that she chose is in her script, and its frame has been played.
+  spec at = (old self).own().cursor
+  claim if change is :set(stick) and @screening is none and at < @own().replay.script.size {
+    @own().replay.script[at] == stick and @own().cursor == at + 1
+  }
 
   @edit_script((edit editor) => {
     if editor.is_at_end() { return "The demo is over. Step back to change it." }

@@ -80,7 +80,8 @@ pub fn Editor.has_work(self) -> Bool { not @replay.is_idle() or not @best.is_idl
 
 // Stops at either end of the script.
 pub fn Editor.go_to(edit self, frame: Int) {
-  claim @replay == old @replay
+  claim @replay == old @replay and @best == old @best
+  claim if 0 <= frame <= @replay.script.size { @cursor == frame }
 
   @cursor = frame.clamp(0, @replay.script.size)
 }
