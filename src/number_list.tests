@@ -1,3 +1,4 @@
+import extra/tui { Color }
 import ./game { Bird, Layout, Stick }
 import ./model
 import ./replay { Replay }
@@ -105,4 +106,21 @@ test "so are those of every recorded run" {
   for stage in stages {
     for target in stage.targets { expect_true_list(target) }
   }
+}
+
+// The glimpse has no sprites, so there the color is the only quick sign of a number's fruit.
+test "every number in the list and the glimpse has its fruit's color" {
+  var editor = Editor.new(stages[each(0..stages.size)].targets[2])
+  var frame = Frame.new((width, height))
+  editor.go_to(8)
+  draw(edit frame, editor)
+  var checked = 0
+  for part in frame.runs()[1..17].flat_map(row => row) {
+    number = part.text.first_bytes(2).to_int() else continue
+    if part.style.color == :usual { continue }  // A frame's number.
+    expect part.style.color == [Color.magenta, :red, :green, :yellow][Int(model.kind_for(number))]
+    checked += 1
+  }
+
+  expect checked == 13 + 20
 }
