@@ -4,6 +4,9 @@
 - The spec says that "every action" advances the stream. That's taken literally: every step and every hop draws a number for its dust, and only a centered stick draws none.
 - The spec doesn't define "flawless". Here it means that no good fruit is lost and no rotten one is caught.
 - Should a bird eat a fruit that it flaps into from the side? It doesn't: the fruit falls clear in the same frame. The top targets of stages 3, 7 and 8 depend on that, and would need new recordings if it did.
+- Should `t` show the runs of targets that she has already reached? It doesn't, apart from the top one. It could go round to them after that.
+- Should a pasted script be entered? The spec says "single keys", so a paste is ignored, even of a script that the program printed.
+- With no file, should Ctrl-C ask first, and should `q` ask about a script that only undo could bring back? Neither does.
 - The spec doesn't mention saving. Scripts are saved only if the command line names a file, and the program reaches no other.
 
 ## Rules that must always hold
