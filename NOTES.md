@@ -1,13 +1,7 @@
 # Notes
 
 ## Open questions
-- The spec says that "every action" advances the stream. That's taken literally: every step and every hop draws a number for its dust, and only a centered stick draws none.
-- The spec doesn't define "flawless". Here it means that no good fruit is lost and no rotten one is caught.
-- Should a bird eat a fruit that it flaps into from the side? It doesn't: the fruit falls clear in the same frame. The top targets of stages 3, 7 and 8 depend on that, and would need new recordings if it did.
-- Should `t` show the runs of targets that she has already reached? It doesn't, apart from the top one. It could go round to them after that.
-- Should a pasted script be entered? The spec says "single keys", so a paste is ignored, even of a script that the program printed.
-- With no file, should Ctrl-C ask first, and should `q` ask about a script that only undo could bring back? Neither does.
-- The spec doesn't mention saving. Scripts are saved only if the command line names a file, and the program reaches no other.
+None.
 
 ## Rules that must always hold
 1. The same inputs on the same stage always give me the same score.
@@ -16,19 +10,40 @@
 4. The list of upcoming numbers is the truth. What I do changes who gets a number, and never the number.
 5. Every target score comes from a recorded run, and if I enter that run I get that score.
 6. I don't lose work by trying things: any edit can be undone, and my best score never goes down.
+7. A remix's stage and number always give me the same list, targets and recorded runs, and typing in a run gets its target's score.
+8. No script beats a remix's top target, and only a flawless one equals it.
+9. Nothing that I do on one remix changes the scripts, undo history or best score of another, or of an original stage.
 
 ## Other rules
+- Every step and every hop draws a number for its dust. Only a centered stick draws none.
+- A demo is flawless if no good fruit is lost and no rotten one is caught.
+- A bird doesn't eat a fruit that it flaps into from the side. The fruit falls clear in the same frame.
 - A script always covers the whole demo, and frames that haven't been set are at rest. So the list names a user for each upcoming number, which is the one that gets it if the script stays as it is.
 - Inserting a frame pushes the last input off the end. Editing a frame keeps the later inputs, though what happens in them may change.
-- The characters that a script is shown in (`<`, `>`, `^` and `.`) also work as keys.
+- The characters that a script is shown in (`<`, `>`, `^` and `.`) also work as keys. A paste is ignored, even of a script that the program printed.
 - Stars are earned as soon as the script would reach a target, without playing it to the end, and are kept after worse edits. Watching a recorded run earns none, but typing it in does.
-- `t` starts with the lowest target that hasn't been reached, and each further press shows the next.
-- All stages are open from the start. With a file, the program opens at the first that lacks a star.
+- `t` starts with the lowest target that hasn't been reached, and each further press shows the next. It doesn't show the run of a target that she has reached, apart from the top one.
+- All stages are open from the start. With a file, the program opens at the first that lacks a star, and never on a remix.
 - A score can be negative. Dodging a rotten fruit, or letting a bird eat it, isn't a flaw.
 - A bird that's startled on its own beat draws twice. The jay draws before the crow, and birds move before fruit falls.
 - A caught fruit is shown in the basket. Its points are shown above that, unless they'd hide a bird or another fruit.
-- The undo history is kept for each stage, and isn't saved.
-- If two copies share a file, a stage keeps the script that was saved last, and the better of their best scripts.
-- If the file is removed or replaced while the program runs, the next save puts back each stage that it lacks, and any better best script. Nothing is written until a script changes.
+- The undo history is kept for each stage and each remix, and isn't saved.
+- Scripts are saved only if the command line names a file, and the program reaches no other.
+- If two copies share a file, a stage or a remix keeps the script that was saved last, and the better of their best scripts.
+- If the file is removed or replaced while the program runs, the next save puts back each stage and remix that it lacks, and any better best script. Nothing is written until a script changes.
 - A file that can't be read as progress is refused and never overwritten. A failed save is shown and tried again, even if its edit has been undone. If the last one fails, the unsaved scripts are printed, and the exit code is 1 unless a signal ended the program.
-- With no file, `q` asks before it loses a script. Ctrl-C doesn't ask.
+- With no file, `q` asks before it loses a script or a best script, on a stage or a remix, but not about one that only undo could bring back. Ctrl-C doesn't ask.
+
+### Remixes
+- A remix is a stage's start, drop frames and birds on another list, from 1 to 99999. A list's number is its seed. A remix on its stage's own list is still a puzzle of its own.
+- Three stars is the highest score that any script gets. One star is the lowest score that some script gets which is at least a third of that, and two stars likewise for two thirds.
+- A target's recorded run is flawed if any script with that score is. Of those that are left it's the first in dictionary order, where the order is rest, left, right, hop.
+- A remix is unfair if a flawed script gets the highest score, if its targets aren't three different scores, or if resting throughout earns a star. It's refused with the first of those reasons that applies.
+- Opening a remix takes under five seconds, and the screen says meanwhile that it's working. Keys that are typed meanwhile take effect afterwards. Going back to one before she quits is immediate.
+- The box holds a number of up to five digits, in which leading zeros don't count. Only digits, Backspace, Up, Down, Enter and Esc do anything there, apart from Ctrl-C and Ctrl-Z.
+- After a refusal the box stays open, with the reason and nothing typed.
+- Enter with nothing typed opens the next fair remix that she hasn't worked on, counting up from after the one on screen, or from 1 on an original stage. It doesn't go round after 99999.
+- She has worked on a remix if its script or its best script isn't all rests. The box lists those in order of number. Down picks the next above the number in the box and Up the next below, and both stop at the ends. With nothing typed, Down picks the first and Up the last.
+- The top row's stars count only the original stages. On a remix, its stage is the one that's highlighted there.
+- A remix is saved once she has worked on it, under its title, such as "Early Bird #7". With 1,000 in the file, the program starts within a second, and saving doesn't make typing lag.
+- An unfair remix that was put in the file by hand is listed and kept, and is refused if she opens it.
