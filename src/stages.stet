@@ -1,5 +1,5 @@
 // The puzzles. No target score is written down here: each is whatever its recorded run scores.
-import ./game { Bird, Layout }
+import ./game { Bird, Layout, Stick }
 import ./replay { Replay }
 
 pub type Stage {
@@ -18,6 +18,12 @@ fn Stage.new(name: Str, hint: Str, layout: Layout, recordings: [Str]) -> Stage {
   }
 
   Stage { name, hint, layout, targets }
+}
+
+pub fn Stage.from_scripts(name: Str, hint: Str, layout: Layout, scripts: [List<Stick>]) -> Stage {
+  claim result.layout == layout
+
+  Stage { name, hint, layout, targets: scripts.map(script => Replay.new(layout, script)) }
 }
 
 // A run earns a star for each target that it equals or beats.
