@@ -1,5 +1,8 @@
 // The state of the interface, and what the player can do to it.
 import ./editor { Edit, Editor }
+import ./game { Layout }
+import ./progress { Scripts }
+import ./puzzle { Puzzle, originals }
 import ./replay { Replay }
 import ./stages { Stage, stages }
 
@@ -9,9 +12,14 @@ pub data Screening { star: Size, viewer: Editor }
 pub type Dialog = help | quit_warning
 
 pub type App {
-  // One for each stage.
-  pub readonly editors: List<Editor>,
-  pub readonly stage_index: Size = 0,
+  // One for each stage, and one for each remix that she has opened. The whole App is copied at
+  // every key, so whatever grows with the number of remixes is frozen.
+  pub readonly editors: Map<Puzzle, Frozen<Editor>>,
+  // What the file held at the start. A remix only gets an editor when she opens it.
+  pub readonly loaded: Frozen<Map<Puzzle, Scripts>>,
+  // The one on screen, and its targets if it's a remix.
+  pub readonly puzzle: Puzzle = Puzzle { stage: 0 },
+  remix: Frozen<Stage>? = none,
   pub readonly screening: Screening? = none,
   pub is_playing: Bool = false,
   pub dialog: Dialog? = none,
@@ -21,67 +29,82 @@ pub type App {
   // Why her scripts aren't saved, for as long as that lasts.
   pub warning: Text = "",
 }
-  // Nothing lowers a best score, touches another stage's editor or edits behind a recorded run.
+  // Nothing drops an editor, lowers a best score, touches the editor of another stage or remix, or
+  // edits behind a recorded run.
   claim every pub method {
-    @editors.size == (old @editors).size and every index, earlier in old @editors {
-      @editors[index].best.score() >= earlier.best.score()
-        and if index != old @stage_index or old @screening is not none {
-          @editors[index] == earlier
-        }
+    @loaded == old @loaded and every puzzle, earlier in old @editors {
+      @editors.has(puzzle)
+        and @editors[puzzle].best.score() >= earlier.best.score()
+        and if puzzle != old @puzzle or old @screening is not none { @editors[puzzle] == earlier }
     }
   }
 
   // Whatever else she does is at most one edit, which keeps the old script for undo.
   claim every pub method except [undo, redo] {
-    every index, earlier in old @editors { @editors[index].is_edit_of(earlier) }
+    every puzzle, earlier in old @editors { @editors[puzzle].is_edit_of(earlier.value) }
   }
 
   // Only going back to another version can change a frame that's still behind the cursor.
   claim every pub method except [undo, redo, restore_best] {
-    every index, earlier in old @editors { @editors[index].keeps_played_frames_of(earlier) }
+    every puzzle, earlier in old @editors { @editors[puzzle].keeps_played_frames_of(earlier.value) }
   }
 
   // Stepping, playing and watching change no script, and earn no star.
   claim every pub method except [apply, rub_out, restore_best, undo, redo] {
-    every index, earlier in old @editors {
-      @editors[index].replay == earlier.replay and @editors[index].best == earlier.best
+    every puzzle, earlier in old @editors {
+      @editors[puzzle].replay == earlier.replay and @editors[puzzle].best == earlier.best
     }
   }
 
-pub fn App.new() -> App {
-  App { editors: stages.map(stage => Editor.new(Replay.idle(stage.layout))) }
+pub fn App.new(take loaded: Map<Puzzle, Scripts> = Map()) -> App {
+  editors = Map.of(originals, puzzle => (puzzle, first_editor(puzzle.layout(), loaded.get(puzzle))))
+  App { editors, loaded: Frozen.of(loaded) }
+}
+
+fn first_editor(layout: Layout, loaded: read Scripts?) -> Frozen<Editor> {
+  Frozen.of(
+    if loaded is some(scripts) { scripts.resume(layout) } else { Editor.new(Replay.idle(layout)) }
+  )
 }
 
 // Carries on from a file, at the first stage that isn't perfect yet.
-pub fn App.resume(editors: [Editor]) -> App {
-  require editors.size == stages.size
+pub fn App.resume(take loaded: Map<Puzzle, Scripts>) -> App {
+  app = App.new(loaded)
+  unfinished = originals.first_where(puzzle => {
+    stage = stages[puzzle.stage]
+    stage.stars_for(app.editors[puzzle].best) < stage.targets.size
+  })
 
-  for index, stage in stages {
-    if stage.stars_for(editors[index].best) < stage.targets.size {
-      return App { editors, stage_index: index, has_file: true }
-    }
-  }
-
-  App { editors, has_file: true }
+  App { ..app, puzzle: unfinished else originals[0], has_file: true }
 }
 
-pub fn App.has_work(self) -> Bool { @editors.any(editor => editor.has_work()) }
+// Her scripts as they are now, including those of the remixes that she hasn't opened.
+pub fn App.scripts(self) -> Map<Puzzle, Scripts> {
+  var scripts = copy @loaded.value
+  for puzzle, editor in @editors { scripts[puzzle] = progress.scripts_of(editor.value) }
+  scripts
+}
+
+pub fn App.has_work(self) -> Bool { @scripts().any((_, scripts) => scripts.has_work()) }
 
 // The methods that edit an App don't call this, since their proofs would then have to work through
 // every recorded run, which takes minutes and fails.
-pub fn App.stage(self) -> read Stage { stages[@stage_index] }
+pub fn App.stage(self) -> read Stage {
+  if @remix is some(remix) { remix.value } else { stages[@puzzle.stage] }
+}
 
 // The editor of her own script, which a recorded run may be hiding.
-spec fn App.own(self) -> Editor { @editors[@stage_index] }
+pub fn App.own(self) -> read Editor { @editors[@puzzle].value }
 
 pub fn App.shown(self) -> read Editor {
-  if @screening is some(screening) { screening.viewer } else { @editors[@stage_index] }
+  if @screening is some(screening) { screening.viewer } else { @own() }
 }
 
 pub fn App.choose_stage(edit self, index: Size) {
-  require index < @editors.size
+  require @editors.has(Puzzle { stage: index })
 
-  @stage_index = index
+  @puzzle = Puzzle { stage: index }
+  @remix = none
   @screening = none
 }
 
@@ -89,7 +112,7 @@ pub fn App.go_to(edit self, frame: Int) {
   if edit @screening is some(screening) {
     screening.viewer.go_to(frame)
   } else {
-    @editors[@stage_index].go_to(frame)
+    @editors[@puzzle].edit_value(editor => editor.go_to(frame))
   }
 }
 
@@ -125,7 +148,7 @@ pub fn App.watch_next_target(edit self, stage: Stage) {
   star = if @screening is some(screening) {
     screening.star + 1
   } else {
-    min(stage.stars_for(@editors[@stage_index].best), targets.size - 1)
+    min(stage.stars_for(@own().best), targets.size - 1)
   }
 
   @screening = targets.get(star).map(target => Screening { star, viewer: Editor.new(target) })
@@ -137,7 +160,7 @@ pub fn App.stop_watching(edit self) { @screening = none }
 // Calls `change` on her script, unless that's hidden behind a recorded run. It returns the notice.
 fn App.edit_script(edit self, change: fn(edit Editor) -> Text) {
   @notice = if @screening is none {
-    change(edit @editors[@stage_index])
+    @editors[@puzzle].edit_value(editor => change(edit editor))
   } else {
     "This is a recorded run. Press Esc to return to your script."
   }
@@ -145,7 +168,7 @@ fn App.edit_script(edit self, change: fn(edit Editor) -> Text) {
 
 pub fn App.apply(edit self, change: Edit) {
   // The cursor doesn't go back, so App's claims keep every frame that was behind it.
-  claim every index, earlier in old @editors { @editors[index].cursor >= earlier.cursor }
+  claim every puzzle, earlier in old @editors { @editors[puzzle].cursor >= earlier.cursor }
 
   // The stick that she chose is in her script, and its frame has been played.
   spec at = (old self).own().cursor
@@ -163,7 +186,7 @@ pub fn App.apply(edit self, change: Edit) {
 // Takes back the frame that was just played, and centers its stick.
 pub fn App.rub_out(edit self) {
   // The cursor goes back no further, so App's claims keep every frame before that one.
-  claim every index, earlier in old @editors { @editors[index].cursor >= earlier.cursor - 1 }
+  claim every puzzle, earlier in old @editors { @editors[puzzle].cursor >= earlier.cursor - 1 }
 
   @edit_script((edit editor) => {
     if editor.cursor == 0 { return "No frame has been played yet." }

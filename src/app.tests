@@ -1,9 +1,14 @@
 test "she resumes at the first stage that lacks a star, or at the first if none does" {
   unfinished = each(0..=stages.size)
-  editors = List.filled_by(stages.size, index => {
-    Editor.new(stages[index].targets[if index == unfinished { 1 } else { 2 }])
+  editors = Map.of(originals, puzzle => {
+    run = stages[puzzle.stage].targets[if puzzle.stage == unfinished { 1 } else { 2 }]
+    (puzzle, Frozen.of(Editor.new(run)))
   })
 
-  app = App.resume(editors)
-  expect app.stage_index == unfinished % stages.size and app.editors == editors and app.has_file
+  app = App.resume(
+    Map.of(originals, puzzle => (puzzle, progress.scripts_of(editors[puzzle].value)))
+  )
+  expect app.puzzle == originals[unfinished % stages.size]
+    and app.editors == editors
+    and app.has_file
 }

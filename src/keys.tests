@@ -1,6 +1,7 @@
 import random
 import ./model
 import ./player { Player, down, end, escape, home, left, right, screen_after, script_after, up }
+import ./puzzle { originals }
 
 test "a joystick key sets the next frame and plays it" {
   expect script_after("adsw") == ("<>.^....", 4)
@@ -175,9 +176,9 @@ test "the editing keys agree with a plain list of versions" (seed: u64) {
     player.press_unseen(key)
     if key.to_int() is some(number) { stage = number - 1 } else { plain[stage].press(key) }
 
-    expect player.app.stage_index == stage
+    expect player.app.puzzle == originals[stage]
     for index, expected in plain {
-      editor = player.app.editors[index]
+      editor = player.app.editors[originals[index]]
       expect (editor.replay.script, editor.cursor) == expected.versions[expected.at]
       expect editor.best.script == expected.best
     }

@@ -9,7 +9,7 @@ import terminal
 import extra/term_ui as ui
 import ./app { App }
 import ./progress { Scripts }
-import ./stages { stages }
+import ./puzzle { Puzzle }
 import ./view
 
 // A frame-by-frame puzzle about scripting an arcade cabinet's demo.
@@ -23,37 +23,46 @@ Options is cli.Cli { file as "FILE" }
 const time_to_stop = 5s
 const save_interval = 500ms
 
-// `saved` has each stage's scripts as they were when they were last loaded or saved. It has none
-// after a failed save, which may have left either the old scripts or the new ones.
-data State { app: App, saved: List<Scripts?> }
+data State {
+  app: App,
+  // Each puzzle's scripts as they were when this copy last saved them, if it has.
+  saved: Map<Puzzle, Scripts> = Map(),
+  // Those whose last save failed, which may have left either the old scripts or the new ones.
+  failed: List<Puzzle> = [],
+}
 
 fn State.new(file: Path?) -> State {
   var app = if file is some(path) { App.resume(progress.load(path)) } else { App.new() }
   if not app.has_work() { app.dialog = :help }
-  State { saved: app.editors.map(editor => some(progress.scripts_of(editor))), app }
+  State { app }
 }
 
-fn State.unsaved_stages(self) -> List<Size> {
-  var unsaved = List<Size>()
-  for index, editor in @app.editors {
-    if progress.scripts_of(editor) != @saved[index] { unsaved.push(index) }
+fn State.unsaved(self) -> List<Puzzle> {
+  var unsaved = List<Puzzle>()
+  for puzzle, editor in @app.editors {
+    scripts = progress.scripts_of(editor.value)
+    earlier = @saved.get(puzzle) else @app.loaded.get(puzzle)
+    is_changed = if earlier is none { scripts.has_work() } else { earlier != scripts }
+    if is_changed or @failed.has(puzzle) { unsaved.push(puzzle) }
   }
 
   unsaved
 }
 
 fn State.save(edit self, path: Path) {
-  edited = @unsaved_stages()
+  edited = @unsaved()
   if edited.is_empty() { return }
 
-  for index in edited { @saved[index] = none }
-  progress.save(path, @app.editors, edited)
-  for index in edited { @saved[index] = progress.scripts_of(@app.editors[index]) }
+  scripts = @app.scripts()
+  @failed = edited
+  progress.save(path, scripts, edited)
+  @failed.clear()
+  for puzzle in edited { @saved[puzzle] = scripts[puzzle] }
 }
 
 // She can play on after a failure, and the save is tried again.
 fn State.autosave(edit self, path: Path) {
-  if not @unsaved_stages().is_empty() and ui.every("save", save_interval) {
+  if not @unsaved().is_empty() and ui.every("save", save_interval) {
     @app.warning.clear()
     @save(path) catch e { @app.warning = "Not saved: {e}" }
   }
@@ -76,9 +85,9 @@ fn run_on_screen(edit state: State, file: Path?) -> ui.Ending {
 
 // These are in the letters that she can type back in.
 fn print_unsaved(state: State) {
-  for index in state.unsaved_stages() {
-    scripts = progress.scripts_of(state.app.editors[index])
-    Console.print("{stages[index].name}: script {scripts.current}  best {scripts.best}")
+  for puzzle in state.unsaved() {
+    scripts = progress.scripts_of(state.app.editors[puzzle].value)
+    Console.print("{puzzle.name()}: script {scripts.current}  best {scripts.best}")
   }
 }
 

@@ -55,8 +55,7 @@ test "after a save, the file has every script, whatever came before" (seed: u64)
       :other_stage => state.app.choose_stage(rng.below(2))
       :save => {
         state.save("demo.json")
-        expect progress.load("demo.json").map(editor => progress.scripts_of(editor))
-          == state.app.editors.map(editor => progress.scripts_of(editor))
+        expect App.resume(progress.load("demo.json")).scripts() == state.app.scripts()
       }
       :save_on_failing_disk => {
         state.app.apply(:set(:right))

@@ -3,13 +3,15 @@
 import io
 import json { Json }
 import ./editor { Editor }
+import ./game { Layout, Stick }
+import ./puzzle { Puzzle }
 import ./replay { Replay }
-import ./stages { Stage, stages }
 
 // Both are in the sticks' letters.
 pub data Scripts is Json { current: Text, best: Text }
 
-// The keys are the stages' names, so renaming a stage would orphan its scripts.
+// The keys are the names of stages and remixes, so renaming a stage would orphan its scripts. An
+// entry with any other key is kept as it is.
 data Progress { stages: Map<Text, Scripts> = Map() }
 
 Progress is Json { is_saved = true }
@@ -24,27 +26,49 @@ pub fn scripts_of(editor: Editor) -> Scripts {
   Scripts { current: editor.replay.letters(), best: editor.best.letters() }
 }
 
-// Returns an editor for each stage. A missing file means a new player.
-pub fn load(path: Path) -> List<Editor> {
-  progress = decode(io.read(path)) catch io.Error { reason: :missing, .. } { Progress {} }
-  editors_in(progress)
+pub fn Scripts.has_work(self) -> Bool {
+  [@current[..], @best[..]].any(
+    letters => letters.chars.any(letter => letter != Stick.center.letter)
+  )
 }
 
-// Merges her editors into the file, which may have been removed or replaced, or may be shared with
-// another copy of the program. A stage that's already there keeps its script unless it's one of
+// The scripts have to fit the layout, as those from `load` do.
+pub fn Scripts.resume(self, layout: Layout) -> Editor {
+  Editor.resume(play(layout, @current), play(layout, @best))
+}
+
+fn play(layout: Layout, letters: Str) -> Replay {
+  Replay.from_letters(layout, letters) else panic("a script wasn't checked as it was read")
+}
+
+// Returns the scripts that are in the file, as an editor would have them: one that was improved by
+// hand has become the best. A missing file means a new player.
+pub fn load(path: Path) -> Map<Puzzle, Scripts> {
+  progress = decode(io.read(path)) catch io.Error { reason: :missing, .. } { Progress {} }
+  var loaded = Map<Puzzle, Scripts>()
+  for name, scripts in progress.stages {
+    puzzle = Puzzle.from_name(name) else continue
+    loaded[puzzle] = scripts_of(scripts.resume(puzzle.layout()))
+  }
+
+  loaded
+}
+
+// Merges her scripts into the file, which may have been removed or replaced, or may be shared with
+// another copy of the program. A puzzle that's already there keeps its script unless it's one of
 // those that she has `edited`, and keeps its best script unless she has a better one.
-pub fn save(path: Path, editors: [Editor], edited: [Size]) {
+pub fn save(path: Path, own: Map<Puzzle, Scripts>, edited: [Puzzle]) {
   io.update(path, wait: 1s, contents => {
     var progress = if contents is some(bytes) { decode(bytes) } else { Progress {} }
-    for index, saved in editors_in(progress) {
-      name = stages[index].name
-      own = editors[index]
-      if progress.stages.has(name) {
-        current = if edited.has(index) { own.replay } else { saved.replay }
-        best = if own.best.score() > saved.best.score() { own.best } else { saved.best }
-        progress.stages[name] = Scripts { current: current.letters(), best: best.letters() }
-      } else if own.has_work() {
-        progress.stages[name] = scripts_of(own)
+    for puzzle, scripts in own {
+      name = puzzle.name()
+      if edit progress.stages.get(name) is some(saved) {
+        // She can't type during a save, so it only plays the scripts that differ.
+        if saved != scripts {
+          saved = merged(puzzle.layout(), saved, scripts, edited.has(puzzle))
+        }
+      } else if scripts.has_work() {
+        progress.stages[name] = scripts
       }
     }
 
@@ -52,28 +76,30 @@ pub fn save(path: Path, editors: [Editor], edited: [Size]) {
   })
 }
 
-fn decode(bytes: [u8]) -> Progress {
-  json.decode_saved<Progress>(bytes) catch e { fail Damaged { reason: "{e}" } }
+fn merged(layout: Layout, saved: Scripts, own: Scripts, is_edited: Bool) -> Scripts {
+  saved_best = saved.resume(layout).best
+  Scripts {
+    current: if is_edited { own.current } else { saved.current },
+    best: if play(layout, own.best).score() > saved_best.score() {
+      own.best
+    } else {
+      saved_best.letters()
+    },
+  }
 }
 
-// Plays every stage's scripts. Loading and saving both read the file this way, so they agree on
-// whether it's damaged, and on its best scores.
-fn editors_in(progress: Progress) -> List<Editor> {
-  var editors = List<Editor>()
-  for stage in stages {
-    editors.push(
-      if progress.stages.get(stage.name) is some(scripts) {
-        Editor.resume(play(stage, scripts.current), play(stage, scripts.best))
-      } else {
-        Editor.new(Replay.idle(stage.layout))
+// Loading and saving both read the file this way, so they agree on whether it's damaged.
+fn decode(bytes: [u8]) -> Progress {
+  progress = json.decode_saved<Progress>(bytes) catch e { fail Damaged { reason: "{e}" } }
+  for name, scripts in progress.stages {
+    puzzle = Puzzle.from_name(name) else continue
+    layout = puzzle.layout()
+    for letters in [scripts.current[..], scripts.best[..]] {
+      if replay.script_from_letters(layout, letters) is none {
+        fail Damaged { reason: "a script doesn't fit the stage {name}" }
       }
-    )
+    }
   }
 
-  editors
-}
-
-fn play(stage: Stage, letters: Str) -> Replay {
-  Replay.from_letters(stage.layout, letters)
-    else fail Damaged { reason: "a script doesn't fit the stage {stage.name}" }
+  progress
 }

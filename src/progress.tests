@@ -1,33 +1,43 @@
 import system { FakeDisk }
+import ./app { App }
+import ./puzzle { originals }
+import ./stages { Stage, stages }
 
 with Fs, Disk, FileInfo, FileControl = FakeDisk.new()
 
 fn editor_for(current: Str, best: Str) -> Editor {
-  Editor.resume(play(stages[0], current), play(stages[0], best))
+  Scripts { current, best }.resume(stages[0].layout)
+}
+
+// The editor that each stage starts with.
+fn load_stages(path: Path) -> List<Editor> {
+  app = App.resume(load(path))
+  originals.map(puzzle => app.editors[puzzle].value)
 }
 
 // Saves as a copy of the program would in which she has played only this stage.
 fn save_stage(index: Size, editor: Editor) {
-  var editors = editors_in(Progress {})
-  editors[index] = editor
-  save("demo.json", editors, [index])
+  var own = App.new().scripts()
+  own[originals[index]] = scripts_of(editor)
+  save("demo.json", own, [originals[index]])
 }
 
 test "a missing file is a new player" {
-  expect load("demo.json").map(editor => editor.replay)
+  expect load_stages("demo.json").map(editor => editor.replay)
     == stages.map(stage => Replay.idle(stage.layout))
 }
 
 test "both scripts come back" {
   save_stage(0, editor_for("<.......", "^......."))
-  expect scripts_of(load("demo.json")[0]) == Scripts { current: "<.......", best: "^......." }
+  expect scripts_of(load_stages("demo.json")[0])
+    == Scripts { current: "<.......", best: "^......." }
 }
 
 test "a save keeps other stages, and a better script that's already there" {
   save_stage(0, editor_for("^.......", "^......."))
   save_stage(1, Editor.new(stages[1].targets[0]))
   save_stage(0, editor_for("<.......", "<<<....."))
-  editors = load("demo.json")
+  editors = load_stages("demo.json")
   expect scripts_of(editors[0]) == Scripts { current: "<.......", best: "^......." }
   expect editors[1].replay == stages[1].targets[0]
 }
@@ -35,11 +45,12 @@ test "a save keeps other stages, and a better script that's already there" {
 test "a stage that she hasn't edited keeps the file's script, and the better best one" {
   (in_file, own) = each(("<<<.....", "^......."), ("^.......", "<<<....."))
   save_stage(0, editor_for("<.......", in_file))
-  var editors = editors_in(Progress {})
-  editors[0] = editor_for(">.......", own)
-  editors[1] = Editor.new(stages[1].targets[0])
-  save("demo.json", editors, [1])
-  expect scripts_of(load("demo.json")[0]) == Scripts { current: "<.......", best: "^......." }
+  var scripts = App.new().scripts()
+  scripts[originals[0]] = Scripts { current: ">.......", best: own }
+  scripts[originals[1]] = scripts_of(Editor.new(stages[1].targets[0]))
+  save("demo.json", scripts, [originals[1]])
+  expect scripts_of(load_stages("demo.json")[0])
+    == Scripts { current: "<.......", best: "^......." }
 }
 
 test "a script that was improved by hand in the file becomes the best" {
@@ -49,7 +60,8 @@ test "a script that was improved by hand in the file becomes the best" {
 test "and a save doesn't lose it" {
   io.save("demo.json", `{"stages": {"One Bad Apple": {"current": "^.......", "best": "........"}}}`)
   save_stage(0, editor_for("<<<.....", "<<<....."))
-  expect scripts_of(load("demo.json")[0]) == Scripts { current: "<<<.....", best: "^......." }
+  expect scripts_of(load_stages("demo.json")[0])
+    == Scripts { current: "<<<.....", best: "^......." }
 }
 
 test "a damaged file is refused, and never overwritten" {
@@ -60,9 +72,11 @@ test "a damaged file is refused, and never overwritten" {
     `{"stages": {"One Bad Apple": {"current": "........", "best": "^"}}}`,
     `{"stages": {"One Bad Apple": {"current": "^", "best": "........"}}}`,
     `{"stages": {"Dusty Boots": {"current": "^", "best": "^"}}}`,
+    `{"stages": {"One Bad Apple #5": {"current": "........", "best": "^"}}}`,
+    `{"stages": {"One Bad Apple #5": {"current": "w.......", "best": "........"}}}`,
   )
   Fs.files["demo.json"] = copy contents.bytes
-  expect load("demo.json") fails Damaged { .. }
+  expect load_stages("demo.json") fails Damaged { .. }
   expect save_stage(0, editor_for("^.......", "^.......")) fails Damaged { .. }
   expect io.read_text("demo.json") == contents
 }
@@ -72,14 +86,14 @@ test "a power cut during a save leaves the old scripts or the new ones" {
   Disk.power_loss_after = each(0..10)
   save_stage(0, editor_for("^.......", "^.......")) catch io.Error(_) {}
   Disk.restart(each(0..10))
-  expect load("demo.json")[0].best.score() is 700 | 1000
+  expect load_stages("demo.json")[0].best.score() is 700 | 1000
 }
 
 // This would also fail if two stages had the same name.
 test "every stage gets back its own scripts" {
   editors = stages.map(stage => Editor.resume(stage.targets[0], stage.targets[2]))
   for index, editor in editors { save_stage(index, editor) }
-  expect load("demo.json") == editors
+  expect load_stages("demo.json") == editors
 }
 
 // A script in a file that anyone may have written.
@@ -113,14 +127,52 @@ test "a save refuses just the files that a load does, and lowers no best score i
   contents = json.encode(progress)
   io.save("demo.json", contents)
   editor = Editor.new(stages[0].targets[each(0..3)])
-  before = load("demo.json") catch Damaged(_) {
+  before = load_stages("demo.json") catch Damaged(_) {
     expect save_stage(0, editor) fails Damaged { .. }
     expect io.read("demo.json") == contents
     return
   }
 
   save_stage(0, editor)
-  after = load("demo.json")
+  after = load_stages("demo.json")
   expect after[0].replay == editor.replay and after[1..] == before[1..]
   expect after[0].best.score() == max(before[0].best.score(), editor.best.score())
+}
+
+// On this list, ...>>>>> scores 1000. On the stage's own list it scores nothing.
+const remix = Puzzle { stage: 0, remix: 5 }
+
+fn save_remix(current: Str, best: Str, is_edited: Bool) {
+  own = Map.of_pairs([(remix, Scripts { current, best })])
+  save("demo.json", own, if is_edited { [remix] } else { [] })
+}
+
+test "a remix is saved under its name, apart from its stage" {
+  save_remix("<.......", "...>>>>>", true)
+  expect io.read_text("demo.json").contains(`"One Bad Apple #5"`)
+  expect load("demo.json").into_list()
+    == [(remix, Scripts { current: "<.......", best: "...>>>>>" })]
+}
+
+test "a remix keeps the script that was edited last, and the best one on its own list" {
+  (in_file, own) = each(("...>>>>>", "^......."), ("^.......", "...>>>>>"))
+  is_edited = each(true, false)
+  save_remix("^.......", in_file, true)
+  save_remix("........", own, is_edited)
+  current = if is_edited { "........" } else { "^......." }
+  expect load("demo.json")[remix] == Scripts { current, best: "...>>>>>" }
+}
+
+test "a remix that she hasn't worked on isn't saved" {
+  save_remix("........", "........", each(true, false))
+  expect load("demo.json").is_empty() and not io.read_text("demo.json").contains("#")
+}
+
+test "an entry that names no stage or remix is left alone" {
+  name = each("Ninth Stage", "Ninth Stage #5", "One Bad Apple #05", "One Bad Apple #0")
+  entry = Scripts { current: "^", best: "?" }
+  io.save("demo.json", json.encode(Progress { stages: Map.of_pairs([(Text(name), entry)]) }))
+  expect load("demo.json").is_empty()
+  save_remix("<.......", "...>>>>>", true)
+  expect decode(io.read("demo.json")).stages.get(name) == entry
 }

@@ -64,16 +64,24 @@ pub fn Replay.idle(layout: Layout) -> Replay {
 }
 
 // Returns none unless there's exactly one of the sticks' letters for each frame.
-pub fn Replay.from_letters(layout: Layout, letters: Str) -> Replay? {
+pub fn script_from_letters(layout: Layout, letters: Str) -> List<Stick>? {
   var script = List<Stick>()
   for letter in letters.chars {
     script.push(try Stick.all.first_where(stick => stick.letter == letter))
   }
 
-  if script.size == layout.frame_count() { Replay.new(layout, script) } else { none }
+  if script.size == layout.frame_count() { script } else { none }
 }
 
-pub fn Replay.letters(self) -> Text { @script.map(stick => "{stick.letter}").join("") }
+pub fn Replay.from_letters(layout: Layout, letters: Str) -> Replay? {
+  Replay.new(layout, try script_from_letters(layout, letters))
+}
+
+pub fn Replay.letters(self) -> Text {
+  var letters = ""
+  for stick in @script { letters.push_char(stick.letter) }
+  letters
+}
 
 pub fn Replay.is_idle(self) -> Bool { @script.all(stick => stick == :center) }
 

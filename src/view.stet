@@ -8,6 +8,7 @@ import ./dialogs
 import ./keys
 import ./look
 import ./number_list
+import ./puzzle { originals }
 import ./scoreboard
 import ./stages { stages }
 import ./timeline
@@ -56,7 +57,7 @@ fn screen(app: App) -> Frame {
 
   place(edit frame, (0, 18), (scoreboard.width, scoreboard.height), (edit panel) => {
     name = if app.screening is none { "your script" } else { "recording" }
-    scoreboard.draw(edit panel, stage, name, editor.replay, app.editors[app.stage_index].best)
+    scoreboard.draw(edit panel, stage, name, editor.replay, app.own().best)
   })
 
   place(edit frame, (44, 1), (number_list.width, number_list.height), (edit panel) => {
@@ -85,11 +86,11 @@ fn screen(app: App) -> Frame {
 fn draw_header(edit frame: Frame, app: App) {
   frame.put(1, 0, "THE PERFECT ATTRACT MODE", look.strong)
   for index, stage in stages {
-    best = app.editors[index].best
+    best = app.editors[originals[index]].best
     style = if stage.stars_for(best) > 0 { look.gold } else { look.plain }
     badge = scoreboard.badge(index, stage, best)
     column = width - (stages.size - index) * 6
-    frame.put(column, 0, " {badge} ", Style { ..style, reverse: index == app.stage_index })
+    frame.put(column, 0, " {badge} ", Style { ..style, reverse: index == app.puzzle.stage })
   }
 }
 

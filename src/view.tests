@@ -114,11 +114,11 @@ test "no key lowers a best score, and only undo, redo and b change earlier frame
     player.session.send_event(event)
     _ = player.press("")
 
-    for index, editor in player.app.editors {
-      expect editor.best.score() >= before[index].best.score()
+    for puzzle, editor in player.app.editors {
+      expect editor.best.score() >= before[puzzle].best.score()
       if event is not :key(:char('u' | 'r' | 'b'), _) {
-        kept = min(editor.cursor, before[index].cursor) + 1
-        expect editor.replay.worlds[..kept] == before[index].replay.worlds[..kept]
+        kept = min(editor.cursor, before[puzzle].cursor) + 1
+        expect editor.replay.worlds[..kept] == before[puzzle].replay.worlds[..kept]
       }
     }
   }
