@@ -6,5 +6,6 @@ limits src/main.stet
   may run nothing
   only src/progress may use files
 
-  // The game can only get a number by drawing it, which records its user.
-  only src/stream, src/number_list may use src/stream.number_at
+  // The game can only get a number by drawing it, which records its user. The list on the screen and
+  // the search for a remix's targets look ahead.
+  only src/stream, src/number_list, src/search may use src/stream.number_at

@@ -1,15 +1,17 @@
 // The state of the interface, and what the player can do to it.
+import ./chooser { Chooser }
 import ./editor { Edit, Editor }
 import ./game { Layout }
 import ./progress { Scripts }
 import ./puzzle { Puzzle, originals }
+import ./remix { Verdict }
 import ./replay { Replay }
 import ./stages { Stage, stages }
 
 // A target's recorded run, which she can step through but not change.
 pub data Screening { star: Size, viewer: Editor }
 
-pub type Dialog = help | quit_warning
+pub type Dialog = help | quit_warning | remix_box(Chooser)
 
 pub type App {
   // One for each stage, and one for each remix that she has opened. The whole App is copied at
@@ -19,7 +21,9 @@ pub type App {
   pub readonly loaded: Frozen<Map<Puzzle, Scripts>>,
   // The one on screen, and its targets if it's a remix.
   pub readonly puzzle: Puzzle = Puzzle { stage: 0 },
-  remix: Frozen<Stage>? = none,
+  remix_stage: Frozen<Stage>? = none,
+  // Every remix that has been judged, so that none is searched twice.
+  pub verdicts: Map<Puzzle, Verdict> = Map(),
   pub readonly screening: Screening? = none,
   pub is_playing: Bool = false,
   pub dialog: Dialog? = none,
@@ -90,7 +94,7 @@ pub fn App.has_work(self) -> Bool { @scripts().any((_, scripts) => scripts.has_w
 // The methods that edit an App don't call this, since their proofs would then have to work through
 // every recorded run, which takes minutes and fails.
 pub fn App.stage(self) -> read Stage {
-  if @remix is some(remix) { remix.value } else { stages[@puzzle.stage] }
+  if @remix_stage is some(stage) { stage.value } else { stages[@puzzle.stage] }
 }
 
 // The editor of her own script, which a recorded run may be hiding.
@@ -104,7 +108,18 @@ pub fn App.choose_stage(edit self, index: Size) {
   require @editors.has(Puzzle { stage: index })
 
   @puzzle = Puzzle { stage: index }
-  @remix = none
+  @remix_stage = none
+  @screening = none
+}
+
+// `stage` is the one from this remix's verdict.
+pub fn App.open_remix(edit self, puzzle: Puzzle, stage: Frozen<Stage>) {
+  if not @editors.has(puzzle) {
+    @editors[puzzle] = first_editor(stage.layout, @loaded.get(puzzle))
+  }
+
+  @puzzle = puzzle
+  @remix_stage = stage
   @screening = none
 }
 

@@ -4,12 +4,14 @@ import extra/tui
 import ./app { App }
 import ./game
 import ./look
+import ./remix_box
 
 pub fn show(edit app: App) {
   dialog = app.dialog else return
   match dialog {
     :help => show_help(edit app)
     :quit_warning => show_quit_warning(edit app)
+    :remix_box(chooser) => remix_box.show(app, chooser)
   }
 }
 
@@ -58,6 +60,7 @@ fn show_help(edit app: App) {
         c          clear the rest               Space     play or pause
         u r        undo or redo                 1-8       choose a stage
         b          restore your best script     t         watch a target's run
+        n          remix this stage on another list of numbers
         """)
       ui.label("Press Enter to play, and ? to see this again.", style: look.gold)
     })

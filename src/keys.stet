@@ -2,8 +2,10 @@
 import extra/term_ui as ui
 import extra/tui { Key, Mods }
 import ./app { App }
+import ./chooser { Chooser }
 import ./dialogs
 import ./game { Stick }
+import ./remix_box
 import ./stages { stages }
 
 const frame_time = 200ms
@@ -24,9 +26,11 @@ fn is_pressed(edit app: App, key: Key, mods: Mods = :plain) -> Bool {
 }
 
 pub fn handle(edit app: App) {
+  remix_box.handle(edit app)
   handle_playback(edit app)
   handle_moves(edit app)
   handle_edits(edit app)
+  if is_pressed(edit app, :char('n')) { app.dialog = :remix_box(Chooser {}) }
   if is_pressed(edit app, :char('?')) { app.dialog = :help }
   if is_pressed(edit app, :char('q')) { dialogs.quit_or_warn(edit app) }
 }

@@ -20,14 +20,14 @@ pub fn Player.new(size: (Int, Int) = (80, 24)) -> Player {
 
 // Returns the text on the screen after these keys.
 pub fn Player.press(edit self, keys: Str) -> Text {
-  @session.send_keys(keys)
+  @session.send_keys(keys, uses_alt: false)
   frame = @session.render((edit provider) => with ui.View = edit provider { view.show(edit @app) })
   frame.text()
 }
 
 // This is much quicker than `press`, as it draws nothing.
 pub fn Player.press_unseen(edit self, keys: Str) {
-  @session.send_keys(keys)
+  @session.send_keys(keys, uses_alt: false)
   _ = @session.render((edit provider) => with ui.View = edit provider {
     bindings.handle(edit @app)
   })

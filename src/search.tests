@@ -2,7 +2,6 @@ import random
 import ./game { Bird }
 import ./model
 import ./plain_search { endings_that_reach }
-import ./replay { Replay }
 import ./stages { stages }
 
 fn ending_of(layout: Layout, script: [Stick]) -> Ending {

@@ -9,6 +9,7 @@ import ./keys
 import ./look
 import ./number_list
 import ./puzzle { originals }
+import ./remix_box
 import ./scoreboard
 import ./stages { stages }
 import ./timeline
@@ -17,8 +18,8 @@ const width = 80
 const height = 24
 
 const key_rows = [
-  "a:left d:right w:hop s:rest ←→:step ↑↓:drops Space:play 1-8:stage",
-  "u:undo r:redo i:insert x:delete c:clear b:best t:target ?:help q:quit",
+  "a:left d:right w:hop s:rest ←→:step ↑↓:drops Space:play t:target ?:help",
+  "u:undo r:redo i:insert x:delete c:clear b:best 1-8:stage n:remix q:quit",
 ]
 
 // This runs again after every key or timer, so the state only changes inside a handler.
@@ -96,6 +97,10 @@ fn draw_header(edit frame: Frame, app: App) {
 
 fn status(app: App) -> Text {
   editor = app.shown()
+  if remix_box.awaited(app) is some(puzzle) {
+    return "Wait, working out the targets of {puzzle.name()}…"
+  }
+
   if not app.notice.is_empty() { return app.notice }
   if editor.is_at_end() { return commentary.on_ending(app.stage(), editor.replay) }
   commentary.on_frame(editor.world())

@@ -130,3 +130,9 @@ test "the whole help fits, and no key edits the script behind it" {
   expect shown.contains("Script this cabinet's demo") and shown.contains("Press Enter to play")
   expect player.press("\r").contains("FRAME 00/08") and player.app.dialog is none
 }
+
+test "the key rows are shown whole, and they and the help name n" {
+  rows = screen_after("").lines()[22..]
+  expect rows[0].ends_with("t target  ? help") and rows[1].ends_with("1-8 stage  n remix  q quit")
+  expect screen_after("?").contains("n          remix this stage")
+}

@@ -1,0 +1,21 @@
+// The state of the box in which she chooses a remix.
+import ./puzzle { Puzzle, last_list }
+
+pub type Typed = Int where 0 <= it <= last_list
+
+pub data Chooser {
+  typed: Typed? = none,
+  // Why the last Enter opened nothing.
+  refusal: Text = "",
+  // After Enter, the remix that has to be judged before there's an answer.
+  awaited: Puzzle? = none,
+}
+
+// Leading zeros take no room, and a sixth digit is ignored.
+pub fn Chooser.type_digit(edit self, digit: Int) {
+  if Typed.of((@typed else 0) * 10 + digit) is some(longer) { @typed = longer }
+}
+
+pub fn Chooser.rub_out(edit self) {
+  @typed = if @typed is some(number) and number >= 10 { number / 10 } else { none }
+}

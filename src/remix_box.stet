@@ -1,0 +1,87 @@
+// The box that opens a remix of the stage on screen: its keys, its answers and its layout.
+import extra/term_ui as ui
+import extra/tui { Event }
+import ./app { App }
+import ./chooser { Chooser }
+import ./look
+import ./puzzle { ListNumber, Puzzle, last_list }
+import ./remix
+import ./stages { stages }
+
+// The screen stands still during a search, so this leaves it time to say why first.
+const search_delay = 10ms
+
+pub fn awaited(app: App) -> Puzzle? {
+  if app.dialog is some(:remix_box(chooser)) { chooser.awaited } else { none }
+}
+
+// A key that's typed ahead of an answer waits for it. The key then goes to the remix that opened,
+// or to the box if none did, and never to the script that was on screen before.
+pub fn handle(edit app: App) {
+  ui.intercept_keys(event => {
+    if event is :key(:char('c' | 'z' | 'l'), :ctrl) { return false }  // These are the terminal's.
+    while awaited(app) is some(puzzle) { judge(edit app, puzzle) }
+    some(:remix_box(chooser)) = app.dialog else return false
+    press(edit app, chooser, event)
+    true
+  })
+
+  if awaited(app) is some(puzzle) and ui.every("search", search_delay) { judge(edit app, puzzle) }
+}
+
+fn press(edit app: App, take chooser: Chooser, event: Event) {
+  match event {
+    :key(:char(letter), :plain) => if letter.to_digit(10) is some(digit) {
+      chooser.type_digit(digit)
+    }
+    :key(:backspace, :plain) | :key(:char('h'), :ctrl) => chooser.rub_out()
+    :key(:enter, :plain) => return answer(edit app, chooser.typed)
+    :key(:escape, :plain) => {
+      app.dialog = none
+      return
+    }
+    else => {}
+  }
+
+  app.dialog = :remix_box(chooser)
+}
+
+fn judge(edit app: App, puzzle: Puzzle) {
+  some(:remix_box(chooser)) = app.dialog else panic("the box is closed")
+  list = puzzle.remix else panic("that isn't a remix")
+  app.verdicts[puzzle] = remix.judge(puzzle.stage, list)
+  answer(edit app, chooser.typed)
+}
+
+// Opens the remix that she asked for, refuses it, or leaves the box waiting for a verdict.
+fn answer(edit app: App, typed: chooser.Typed?) {
+  list = ListNumber.of(typed else 0)
+    else return refuse(edit app, "Lists are numbered from 1 to {last_list}.")
+  puzzle = Puzzle { stage: app.puzzle.stage, remix: list }
+  match app.verdicts.get(puzzle) {
+    none => app.dialog = :remix_box(Chooser { typed, awaited: puzzle })
+    some(:unfair(unfair)) => refuse(edit app, "#{list} is unfair: {unfair.reason()}.")
+    some(:fair(stage)) => {
+      app.open_remix(puzzle, stage)
+      app.dialog = none
+    }
+  }
+}
+
+fn refuse(edit app: App, refusal: Str) { app.dialog = :remix_box(Chooser { refusal }) }
+
+// The box isn't drawn while it waits, as a dialog would keep the next key from the remix.
+pub fn show(app: App, chooser: Chooser) {
+  if chooser.awaited is not none { return }
+
+  ui.dialog("remix", "Remix {stages[app.puzzle.stage].name}", width: :fixed(74), () => {
+    ui.column(gap: 1, padding: (1, 0), () => {
+      ui.label(
+        "List number: {chooser.typed.map(number => "{number}") else ""}_",
+        style: look.strong,
+      )
+      if not chooser.refusal.is_empty() { ui.text(chooser.refusal, style: look.bad) }
+      ui.text("Type a number from 1 to {last_list}. Enter opens it, and Esc closes this box.")
+    })
+  })
+}

@@ -1,0 +1,149 @@
+import ./player { Player, down, end, escape, home, left, right, screen_after, up }
+
+const perfect_early_bird_7 = "<<<.<>>><<>>.<<>>>>>"
+
+// Types the keys, and returns the screen once any search has ended.
+fn Player.enter(edit self, keys: Str) -> Text {
+  var shown = @press(keys)
+  while shown.contains("working") { shown = @wait(100ms) }
+  shown
+}
+
+// The first numbers in the list on the screen, before any frame has been played.
+fn first_numbers(shown: Str, count: Size) -> Text {
+  shown.lines()[3..3 + count]
+    .map(line => line.char_list()[46..48].map(cell => "{cell}").join(""))
+    .join(" ")
+}
+
+test "a remix has its own list, targets, script and stars" {
+  var player = Player.new()
+  opened = player.enter("3n7\r")
+  expect opened.contains("Early Bird #7") and first_numbers(opened, 6) == "11 99 57 16 73 28"
+  expect opened.contains("☆ 700   ☆☆ 1300   ☆☆☆ 1900")
+  expect opened.contains("This is a remix, on another list. Press 3 to go back")
+
+  solved = player.press(perfect_early_bird_7)
+  expect solved.contains("your script 1900 flawless") and solved.contains("3☆☆☆")
+  expect solved.contains("★ 700   ★★ 1300   ★★★ 1900")
+
+  original = player.press("3u")
+  expect original.contains("stick .................... ") and not original.contains("#7")
+  expect original.contains("☆ 800   ☆☆ 1600   ☆☆☆ 2200") and original.contains("nothing to undo")
+
+  back = player.press("n007\r")
+  expect back.contains("Early Bird #7")
+    and back.contains("FRAME 20/20")
+    and not back.contains("working")
+  expect player.press("u").contains("stick <<<.<>>><<>>.<<>>>>. ")
+}
+
+test "a remix on a stage's own list earns that stage nothing" {
+  var player = Player.new()
+  opened = player.enter("2n20523\r")
+  expect first_numbers(opened, 4) == "89 85 57 96" and opened.contains("☆ 700   ☆☆ 1400   ☆☆☆ 2000")
+  solved = player.press("^>>...^<<<<.<...")
+  expect solved.contains("your script 2000 flawless") and solved.contains("2☆☆☆")
+  expect player.press("2").contains("☆ 800   ☆☆ 1400   ☆☆☆ 2000")
+}
+
+test "t shows a remix's three runs, and earns no star" {
+  var player = Player.new()
+  opened = player.enter("8n7\r")
+  expect opened.contains("Saturday Night #7") and not opened.contains("six golden")
+  for score in [1200, 2400, 3600] { expect player.press("t{end}").contains("SCORE {score} ") }
+  expect player.press("t").contains("☆ 1200   ☆☆ 2400   ☆☆☆ 3600")
+  expect player.press(".<^>^^<<>^^<<^.<.<>>>^>^>^<^<<>>>>>>").contains("your script 3600 flawless")
+}
+
+test "typing in a remix's recorded run earns exactly its score and its stars" {
+  var player = Player.new()
+  _ = player.enter(each("1n5\r", "2n20523\r", "3n7\r", "6n99999\r"))
+  star = each(0..3)
+  target = copy player.app.stage().targets[star]
+  shown = player.press(target.letters())
+  expect player.app.puzzle.remix is not none and shown.contains("SCORE {target.score()} ")
+  expect player.app.stage().stars_for(player.app.own().best) == star + 1
+}
+
+test "an unfair remix, or 0, is refused with its reason, and nothing changes" {
+  (stage, number, reason) = each(
+    (1, 2, "#2 is unfair: two of its targets would be 1000."),
+    (1, 3, "#3 is unfair: resting throughout scores 700, which earns a star."),
+    (3, 284, "#284 is unfair: a flawed script gets its highest score, 1500."),
+    (4, 592, "#592 is unfair: a flawed script gets its highest score, 1700."),
+    (3, 0, "Lists are numbered from 1 to 99999."),
+  )
+  var player = Player.new()
+  before = player.press("{stage}ad{each("", "t ")}")
+  editors = player.app.editors
+  refused = player.enter("n{number}\r")
+  expect refused.contains(reason) and refused.contains("List number: _")
+  expect player.press(escape) == before and player.app.editors == editors
+}
+
+test "the screen says that it's working before a search, which is only made once" {
+  var player = Player.new()
+  (keys, answer) = each(("n5\r", "FRUIT HOPPER · One Bad Apple #5"), ("n2\r", "#2 is unfair"))
+  expect player.press(keys).contains("working") and player.app.verdicts.is_empty()
+  expect player.wait(100ms).contains(answer)
+  expect player.press("{escape}1{keys}").contains(answer)
+}
+
+test "keys that are typed ahead go to the remix, or to the box if it's refused" {
+  var player = Player.new()
+  expect player.press("3n7\r{perfect_early_bird_7}").contains("your script 1900 flawless")
+  expect player.press("1n2\rw5").contains("List number: 5_")
+  expect player.app.scripts().count((_, scripts) => scripts.has_work()) == 1
+}
+
+test "the box holds five digits, not counting leading zeros, and Backspace rubs one out" {
+  (keys, number) = each(
+    ("wx123456", "12345"),
+    ("00", "0"),
+    ("000000123456", "12345"),
+    ("100000", "10000"),
+    ("123\x7f", "12"),
+    ("123\x08\x7f9", "19"),
+    ("07\x7f", ""),
+    ("\x7f\x7f4", "4"),
+  )
+  expect screen_after("3n{keys}").contains("List number: {number}_")
+}
+
+test "no key in the box reaches a script, or chooses a stage" {
+  var player = Player.new()
+  before = player.press("3adw{left}")
+  editors = player.app.editors
+  _ = player.press("nwx123456adsw<>^.icburtnq? \x7f\x08{left}{right}{up}{down}{home}{end}")
+  expect player.press(escape) == before and player.app.editors == editors
+  expect not player.session.has_quit()
+}
+
+test "n pauses the playback" {
+  var player = Player.new()
+  _ = player.press(" ")
+  _ = player.wait(400ms)
+  _ = player.press("n")
+  _ = player.wait(1s)
+  _ = player.press(escape)
+  expect player.wait(1s).contains("FRAME 02/08")
+}
+
+test "opening a remix ends a recorded run" {
+  var player = Player.new()
+  expect player.enter("tn5\r").contains("your script") and player.app.screening is none
+}
+
+test "the longest title is shown whole" {
+  var player = Player.new()
+  expect player.enter("7n99999\r").contains("═ FRUIT HOPPER · Two in the Bush #99999 ═")
+}
+
+test "with no file, q asks about a remix that she has worked on, and no other" {
+  var player = Player.new()
+  keys = each("", perfect_early_bird_7)
+  _ = player.enter("3n7\r{keys}n2\r")
+  expect player.press("q").contains("Quit and lose your scripts?") == (keys != "")
+  expect player.session.has_quit() == (keys == "")
+}
