@@ -3,7 +3,7 @@ import ./chooser { Chooser }
 import ./editor { Edit, Editor }
 import ./game { Layout }
 import ./progress { Scripts }
-import ./puzzle { Puzzle, originals }
+import ./puzzle { ListNumber, Puzzle, originals }
 import ./remix { Verdict }
 import ./replay { Replay }
 import ./stages { Stage, stages }
@@ -87,6 +87,17 @@ pub fn App.scripts(self) -> Map<Puzzle, Scripts> {
   var scripts = copy @loaded.value
   for puzzle, editor in @editors { scripts[puzzle] = progress.scripts_of(editor.value) }
   scripts
+}
+
+// The numbers of the remixes of the stage on screen that she has worked on, in order.
+pub fn App.worked_on(self) -> List<ListNumber> {
+  @scripts()
+    .filter_map((puzzle, scripts) => if puzzle.stage == @puzzle.stage and scripts.has_work() {
+      puzzle.remix
+    } else {
+      none
+    })
+    .sorted()
 }
 
 pub fn App.has_work(self) -> Bool { @scripts().any((_, scripts) => scripts.has_work()) }

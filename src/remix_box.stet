@@ -55,8 +55,13 @@ fn judge(edit app: App, puzzle: Puzzle) {
 
 // Opens the remix that she asked for, refuses it, or leaves the box waiting for a verdict.
 fn answer(edit app: App, typed: chooser.Typed?) {
-  list = ListNumber.of(typed else 0)
-    else return refuse(edit app, "Lists are numbered from 1 to {last_list}.")
+  list = if typed is some(number) {
+    ListNumber.of(number) else return refuse(edit app, "Lists are numbered from 1 to {last_list}.")
+  } else {
+    next_candidate(app)
+      else return refuse(edit app, "There's no new fair remix after this one: none is left.")
+  }
+
   puzzle = Puzzle { stage: app.puzzle.stage, remix: list }
   match app.verdicts.get(puzzle) {
     none => app.dialog = :remix_box(Chooser { typed, awaited: puzzle })
@@ -66,6 +71,17 @@ fn answer(edit app: App, typed: chooser.Typed?) {
       app.dialog = none
     }
   }
+}
+
+// The next remix that she hasn't worked on, and that isn't known to be unfair.
+fn next_candidate(app: App) -> ListNumber? {
+  worked_on = Set.of(app.worked_on())
+  for list in (app.puzzle.remix else 0) + 1..=last_list {
+    verdict = app.verdicts.get(Puzzle { stage: app.puzzle.stage, remix: list })
+    if not worked_on.has(list) and verdict is not some(:unfair(_)) { return list }
+  }
+
+  none
 }
 
 fn refuse(edit app: App, refusal: Str) { app.dialog = :remix_box(Chooser { refusal }) }
@@ -81,7 +97,10 @@ pub fn show(app: App, chooser: Chooser) {
         style: look.strong,
       )
       if not chooser.refusal.is_empty() { ui.text(chooser.refusal, style: look.bad) }
-      ui.text("Type a number from 1 to {last_list}. Enter opens it, and Esc closes this box.")
+      ui.text("""
+        Type a number from 1 to {last_list} and press Enter, or just press Enter
+        for the next fair remix that you haven't worked on. Esc closes this.
+        """)
     })
   })
 }

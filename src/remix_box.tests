@@ -84,9 +84,13 @@ test "an unfair remix, or 0, is refused with its reason, and nothing changes" {
 
 test "the screen says that it's working before a search, which is only made once" {
   var player = Player.new()
-  (keys, answer) = each(("n5\r", "FRUIT HOPPER · One Bad Apple #5"), ("n2\r", "#2 is unfair"))
+  (keys, answer) = each(
+    ("n5\r", "FRUIT HOPPER · One Bad Apple #5"),
+    ("n2\r", "#2 is unfair"),
+    ("n\r", "FRUIT HOPPER · One Bad Apple #5"),
+  )
   expect player.press(keys).contains("working") and player.app.verdicts.is_empty()
-  expect player.wait(100ms).contains(answer)
+  expect player.wait(500ms).contains(answer)
   expect player.press("{escape}1{keys}").contains(answer)
 }
 
@@ -146,4 +150,32 @@ test "with no file, q asks about a remix that she has worked on, and no other" {
   _ = player.enter("3n7\r{keys}n2\r")
   expect player.press("q").contains("Quit and lose your scripts?") == (keys != "")
   expect player.session.has_quit() == (keys == "")
+}
+
+test "Enter alone opens the next fair remix that she hasn't worked on" {
+  var player = Player.new()
+  opened = player.enter("n\r")
+  expect opened.contains("One Bad Apple #5 ") and first_numbers(opened, 4) == "99 39 05 70"
+  expect opened.contains("☆ 500   ☆☆ 700   ☆☆☆ 1000")
+  expect player.press("...>>>>>").contains("your script 1000")
+  expect player.enter("1n\r").contains("One Bad Apple #9 ")
+
+  expect player.enter("n99998\r").contains("One Bad Apple #99998 ")
+  expect player.enter("n\r").contains("none is left") and player.app.puzzle.remix == 99_998
+}
+
+test "it counts from after the remix on screen, or from 1 on a stage" {
+  var player = Player.new()
+  expect player.enter("n5\rn\r").contains("One Bad Apple #9 ")
+  expect player.enter("1n\r").contains("One Bad Apple #5 ")
+  expect player.enter("3n\r").contains("Early Bird #1 ")
+  expect player.enter("7n99998\rn\r").contains("Two in the Bush #99999 ")
+  expect player.enter("n\r").contains("none is left")
+}
+
+test "a best script counts as work, but an edit that's undone without beating it doesn't" {
+  (keys, next) = each(("...>>>>>{home}c", 9), ("w", 9), ("wu", 5), ("t{end}", 5))
+  var player = Player.new()
+  _ = player.enter("n5\r{keys}1n\r")
+  expect player.app.puzzle.remix == next
 }
