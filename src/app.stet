@@ -100,6 +100,12 @@ pub fn App.worked_on(self) -> List<ListNumber> {
     .sorted()
 }
 
+// The puzzle has to be one that she has opened, or that was loaded.
+pub fn App.best_score(self, puzzle: Puzzle) -> Int {
+  if @editors.get(puzzle) is some(editor) { return editor.best.score() }
+  @loaded.value[puzzle].resume(puzzle.layout()).best.score()
+}
+
 pub fn App.has_work(self) -> Bool { @scripts().any((_, scripts) => scripts.has_work()) }
 
 // The methods that edit an App don't call this, since their proofs would then have to work through

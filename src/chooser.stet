@@ -1,5 +1,5 @@
 // The state of the box in which she chooses a remix.
-import ./puzzle { Puzzle, last_list }
+import ./puzzle { ListNumber, Puzzle, last_list }
 
 pub type Typed = Int where 0 <= it <= last_list
 
@@ -18,4 +18,15 @@ pub fn Chooser.type_digit(edit self, digit: Int) {
 
 pub fn Chooser.rub_out(edit self) {
   @typed = if @typed is some(number) and number >= 10 { number / 10 } else { none }
+}
+
+// In both of these, `listed` is in order. They stop at its ends.
+pub fn Chooser.pick_next(edit self, listed: [ListNumber]) {
+  last = listed.last() else return
+  @typed = listed.first_where(list => list > (@typed else 0)) else last
+}
+
+pub fn Chooser.pick_previous(edit self, listed: [ListNumber]) {
+  first = listed.first() else return
+  @typed = listed.last_where(list => list < (@typed else last_list + 1)) else first
 }

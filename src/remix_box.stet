@@ -11,6 +11,8 @@ import ./stages { stages }
 // The screen stands still during a search, so this leaves it time to say why first.
 const search_delay = 10ms
 
+const list_rows = 7
+
 pub fn awaited(app: App) -> Puzzle? {
   if app.dialog is some(:remix_box(chooser)) { chooser.awaited } else { none }
 }
@@ -35,6 +37,8 @@ fn press(edit app: App, take chooser: Chooser, event: Event) {
       chooser.type_digit(digit)
     }
     :key(:backspace, :plain) | :key(:char('h'), :ctrl) => chooser.rub_out()
+    :key(:up, :plain) => chooser.pick_previous(app.worked_on())
+    :key(:down, :plain) => chooser.pick_next(app.worked_on())
     :key(:enter, :plain) => return answer(edit app, chooser.typed)
     :key(:escape, :plain) => {
       app.dialog = none
@@ -101,6 +105,27 @@ pub fn show(app: App, chooser: Chooser) {
         Type a number from 1 to {last_list} and press Enter, or just press Enter
         for the next fair remix that you haven't worked on. Esc closes this.
         """)
+      show_worked_on(app, chooser.typed)
     })
+  })
+}
+
+// A long list shows the part that's around the number in the box.
+fn show_worked_on(app: App, typed: chooser.Typed?) {
+  lists = app.worked_on()
+  if lists.is_empty() { return }
+
+  middle = lists.count(list => list < (typed else 0))
+  first = (middle - list_rows / 2).clamp(0, max(lists.size - list_rows, 0))
+  ui.column(() => {
+    ui.label(
+      "You've worked on {lists.size.with_noun("remix", "remixes")} of this stage. ↑ and ↓ pick one.",
+      style: look.faint,
+    )
+    for list in lists[first..].first_items(list_rows) {
+      best = app.best_score(Puzzle { stage: app.puzzle.stage, remix: list })
+      row = "{"#{list}".pad_end(8)}best {best}"
+      if list == typed { ui.label("▸ {row}", style: look.gold) } else { ui.label("  {row}") }
+    }
   })
 }

@@ -1,4 +1,5 @@
 import ./player { Player, down, end, escape, home, left, right, screen_after, up }
+import ./progress { Scripts }
 
 const perfect_early_bird_7 = "<<<.<>>><<>>.<<>>>>>"
 
@@ -16,6 +17,15 @@ fn first_numbers(shown: Str, count: Size) -> Text {
     .join(" ")
 }
 
+// The rows of the box's list, without their padding.
+fn listed(shown: Str) -> List<Text> {
+  shown.lines().filter_map(line => {
+    (_, some(row)) = line.cut('#') else return none
+    [number, "best", score, ..] = row.words().list() else return none
+    some("#{number} best {score}")
+  })
+}
+
 test "a remix has its own list, targets, script and stars" {
   var player = Player.new()
   opened = player.enter("3n7\r")
@@ -31,7 +41,8 @@ test "a remix has its own list, targets, script and stars" {
   expect original.contains("stick .................... ") and not original.contains("#7")
   expect original.contains("☆ 800   ☆☆ 1600   ☆☆☆ 2200") and original.contains("nothing to undo")
 
-  back = player.press("n007\r")
+  expect listed(player.press("n")) == ["#7 best 1900"]
+  back = player.press("007\r")
   expect back.contains("Early Bird #7")
     and back.contains("FRAME 20/20")
     and not back.contains("working")
@@ -178,4 +189,53 @@ test "a best script counts as work, but an edit that's undone without beating it
   var player = Player.new()
   _ = player.enter("n5\r{keys}1n\r")
   expect player.app.puzzle.remix == next
+}
+
+test "the box lists this stage's remixes that she has worked on, in order, with their best scores" {
+  var player = Player.new()
+  _ = player.enter("3n100\rwn7\r{perfect_early_bird_7}{home}cn2\r1n5\r...>>>>>n9\r")
+  expect listed(player.press("n")) == ["#5 best 1000"]
+  expect listed(player.press("{escape}3n")) == ["#7 best 1900", "#100 best 0"]
+  expect listed(player.press("{escape}8n")).is_empty()
+}
+
+// A player whose file has these remixes of the first stage, each with a hop.
+fn player_with(lists: [ListNumber]) -> Player {
+  scripts = Scripts { current: "^.......", best: "^......." }
+  app = App.resume(Map.of(lists, list => (Puzzle { stage: 0, remix: list }, scripts)))
+  Player { ..Player.new(), app }
+}
+
+test "Up and Down start from the number in the box, and stop at the ends" {
+  (keys, number) = each(
+    (down, 5),
+    (up, 99_999),
+    (down + down, 9),
+    (down + up, 5),
+    (up + down, 99_999),
+    ("10" + up, 9),
+    ("10" + down, 100),
+    ("0" + up, 5),
+  )
+  var player = player_with([100, 5, 99_999, 9])
+  expect player.press("n{keys}").contains("List number: {number}_")
+}
+
+test "they reach every remix of a long list, which scrolls to show it" {
+  lists = List<ListNumber>.filled_by(120, index => 7 * (index + 1))
+  (key, order) = each((down, lists), (up, lists.reversed()))
+  var player = player_with(lists.reversed())
+  _ = player.press("n0\r")
+  for list in order {
+    shown = player.press(key)
+    expect shown.contains("List number: {list}_") and shown.contains("▸ #{list} ")
+    expect listed(shown).size == list_rows and shown.contains("120 remixes")
+  }
+}
+
+test "a remix from the file opens with its scripts, and one that's unfair is refused but kept" {
+  var player = player_with([2, 5])
+  expect player.enter("n{down}\r").contains("#2 is unfair")
+  expect player.enter("{up}\r").contains("stick ^....... ") and player.app.puzzle.remix == 5
+  expect player.app.worked_on() == [2, 5]
 }
