@@ -1,7 +1,7 @@
 import random
 import ./model
 import ./player { Player, down, end, escape, home, left, right, screen_after, script_after, up }
-import ./puzzle { originals }
+import ./puzzle { Puzzle }
 
 test "a joystick key sets the next frame and plays it" {
   expect script_after("adsw") == ("<>.^....", 4)
@@ -95,22 +95,24 @@ test "with no file, q asks before it loses a script, or a best score" {
   expect player.session.has_quit()
 }
 
-// A plain version of one stage's editor. Each version is a script and a cursor, and `at` is the
+// A plain version of one puzzle's editor. Each version is a script and a cursor, and `at` is the
 // current one.
 data PlainEditor {
-  stage: Size,
+  layout: game.Layout,
   versions: List<(List<Stick>, Int)>,
   at: Size = 0,
   best: List<Stick>,
 }
 
-fn PlainEditor.new(stage: Size) -> PlainEditor {
-  idle = List.filled(stages[stage].targets[0].script.size, Stick.center)
-  PlainEditor { stage, versions: [(idle, 0)], best: idle }
+fn PlainEditor.new(puzzle: Puzzle) -> PlainEditor {
+  var layout = copy stages[puzzle.stage].layout
+  if puzzle.remix is some(list) { layout.seed = u64(list) }
+  idle = List.filled(stages[puzzle.stage].targets[0].script.size, Stick.center)
+  PlainEditor { layout, versions: [(idle, 0)], best: idle }
 }
 
 fn PlainEditor.score(self, script: [Stick]) -> Int {
-  model.snapshots(stages[@stage].layout, script)[script.size].score
+  model.snapshots(@layout, script)[script.size].score
 }
 
 fn PlainEditor.move_to(edit self, cursor: Int) { @versions[@at].1 = cursor.clamp(0, @best.size) }
@@ -164,21 +166,35 @@ const some_keys: List<Text> = [
   left,
   home,
   end,
-  "1",
-  "2",
 ]
 
-test "the editing keys agree with a plain list of versions" (seed: u64) {
-  var rng = random.new(seed)
-  var player = Player.new(), plain = [PlainEditor.new(0), PlainEditor.new(1)], stage = 0
-  for _ in 0..100 {
-    key = some_keys[rng.below(some_keys.size)]
-    player.press_unseen(key)
-    if key.to_int() is some(number) { stage = number - 1 } else { plain[stage].press(key) }
+// The keys that choose each puzzle. Two remixes share a stage, and two share a list.
+const some_puzzles: List<(Text, Puzzle)> = [
+  ("1", Puzzle { stage: 0 }),
+  ("2", Puzzle { stage: 1 }),
+  ("1n5\r", Puzzle { stage: 0, remix: 5 }),
+  ("1n9\r", Puzzle { stage: 0, remix: 9 }),
+  ("2n5\r", Puzzle { stage: 1, remix: 5 }),
+]
 
-    expect player.app.puzzle == originals[stage]
-    for index, expected in plain {
-      editor = player.app.editors[originals[index]]
+test "the editing keys agree with a plain list of versions for each stage and remix" (seed: u64) {
+  var rng = random.new(seed), player = Player.new(), current = Puzzle { stage: 0 }
+  var plain = Map.of_pairs([(current, PlainEditor.new(current))])
+  for _ in 0..250 {
+    if rng.below(8) == 0 {
+      (keys, puzzle) = some_puzzles[rng.below(some_puzzles.size)]
+      player.press_unseen("{keys}!")  // A key that does nothing still waits for the search.
+      current = puzzle
+      _ = plain.get_or_insert(current, PlainEditor.new(current))
+    } else {
+      key = some_keys[rng.below(some_keys.size)]
+      player.press_unseen(key)
+      plain[current].press(key)
+    }
+
+    expect player.app.puzzle == current
+    for puzzle, expected in plain {
+      editor = player.app.editors[puzzle]
       expect (editor.replay.script, editor.cursor) == expected.versions[expected.at]
       expect editor.best.script == expected.best
     }

@@ -3,6 +3,8 @@ import random
 import sockets { FakeSignals }
 import system { FakeDisk, FakeEnv, FakeLog, FakeStdin, FakeStdout }
 import unix { FakeTerminal }
+import ./puzzle { ListNumber }
+import ./remix
 
 with Env = FakeEnv.new(),
   Log = FakeLog.new(),
@@ -38,12 +40,21 @@ test "it says so if there's no terminal" {
   expect main() == 1 and Log.lines.any(line => line.contains("can't use the terminal"))
 }
 
-type Step = step_left | hop | clear | undo | other_stage | save | save_on_failing_disk | lose_file
+type Step =
+  | step_left
+  | hop
+  | clear
+  | undo
+  | other_stage
+  | remix
+  | save
+  | save_on_failing_disk
+  | lose_file
 
 test "after a save, the file has every script, whatever came before" (seed: u64)
     with Fs, Disk, FileInfo, FileControl = FakeDisk.new() {
   var rng = random.new(seed), state = State.new("demo.json")
-  for _ in 0..30 {
+  for _ in 0..40 {
     match Step.all[rng.below(Step.all.size)] {
       :step_left => state.app.apply(:set(:left))
       :hop => state.app.apply(:set(:hop))
@@ -53,9 +64,15 @@ test "after a save, the file has every script, whatever came before" (seed: u64)
       }
       :undo => state.app.undo()
       :other_stage => state.app.choose_stage(rng.below(2))
+      :remix => {
+        list = ListNumber([5, 9][rng.below(2)])
+        :fair(stage) = remix.judge(0, list) else panic("it's unfair")
+        state.app.open_remix(Puzzle { stage: 0, remix: list }, stage)
+      }
       :save => {
         state.save("demo.json")
-        expect App.resume(progress.load("demo.json")).scripts() == state.app.scripts()
+        expect progress.load("demo.json").filter((_, scripts) => scripts.has_work())
+          == state.app.scripts().filter((_, scripts) => scripts.has_work())
       }
       :save_on_failing_disk => {
         state.app.apply(:set(:right))

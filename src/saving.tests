@@ -163,3 +163,96 @@ test "a best script is saved even if she undoes it at once" with scenarios {
     press(start(), "1", "your best 1000")
   })
 }
+
+const perfect_early_bird_7 = "<<<.<>>><<>>.<<>>>>>"
+
+test "a remix that she worked on is saved, and one that she only looked at isn't" with scenarios {
+  scenarios.run(main.main, autostart: false, () => {
+    first = start()
+    press(first, "\r3n7\r", "Early Bird #7 ═")
+    press(first, "{perfect_early_bird_7}n2\r", "Early Bird #2 ═")
+    quit(first)
+    expect read_file("demo.json") is some(saved) and not saved.contains("#2")
+
+    second = start()
+    press(second, "", "One Bad Apple ═")
+    press(second, "3n", "#7      best 1900")
+    expect screen(second).contains("1 remix of")
+    press(second, "\x1b8n", "Remix Saturday Night")
+    expect not screen(second).contains("best 1900") and not screen(second).contains("remix of")
+    press(second, "\x1b3n7\r", "your script 1900 flawless")
+  })
+}
+
+test "two copies keep each other's remixes, the last script and the better best one"
+    with scenarios {
+  scenarios.run(main.main, autostart: false, () => {
+    first = start()
+    second = start()
+    press(second, "\r", "FRAME 00/08")
+    press(first, "\r3n7\r{perfect_early_bird_7}", "your best 1900")
+    quit(first)
+    press(second, "n5\r...>>>>>3n7\r...........>....>>>>", "your best 700")
+    quit(second)
+
+    third = start()
+    press(third, "n", "#5      best 1000")
+    press(third, "\x1b3n7\r", "stick ...........>....>>>>")
+    expect screen(third).contains("your script 700") and screen(third).contains("your best 1900")
+  })
+}
+
+test "looking at a remix doesn't undo another copy's edit of it" with scenarios {
+  file = `{"stages": {"One Bad Apple #5": {"current": "...>>>>>", "best": "........"}}}`
+  scenarios.run(main.main, autostart: false, files: [("demo.json", file)], () => {
+    first = start()
+    second = start()
+    press(second, "", "FRAME 00/08")
+    script = each("<<<<<<<<", "........")
+    press(first, "n5\r{script}", "FRAME 08/08")
+    quit(first)
+    press(second, "n5\r1w", "1★★★")
+    quit(second)
+    press(start(), "1n5\r", "stick {script}")
+  })
+}
+
+test "a removed file gets back the remixes that she hasn't opened since the start" with scenarios {
+  file = `{"stages": {"One Bad Apple #5": {"current": "<.......", "best": "...>>>>>"}}}`
+  scenarios.run(main.main, autostart: false, files: [("demo.json", file)], () => {
+    first = start()
+    press(first, "", "FRAME 00/08")
+    scenarios.remove_file("demo.json")
+    press(first, "a", "stick <.")
+    quit(first)
+
+    second = start()
+    press(second, "n5\r", "your best 1000")
+    expect screen(second).contains("stick <.......")
+  })
+}
+
+test "an edit is saved while the box is open" with scenarios {
+  scenarios.run(main.main, autostart: false, () => {
+    start().type_text("\rn5\rwn")
+    expect becomes_true(1s, () => read_file("demo.json") is some(saved) and saved.contains("#5"))
+  })
+}
+
+test "Ctrl-C works in the box, and during a search" with scenarios {
+  scenarios.run(main.main, autostart: false, () => {
+    process = start()
+    process.type_text("\rwn{each("", "\r")}\x03")
+    expect process.wait_for_exit(5s) == 130 and read_file("demo.json") is not none
+  })
+}
+
+test "a remix's scripts are printed if they can't be saved" with scenarios {
+  scenarios.run(main.main, autostart: false, () => {
+    process = start("no-such-folder/demo.json")
+    process.type_text("\rn5\r...>>>>>n9\rq")
+    expect process.wait_for_exit(5s) == 1
+    expect process.terminal_output().contains("One Bad Apple #5: script ...>>>>>  best ...>>>>>")
+    expect not process.terminal_output().contains("#9: script")
+  })
+}

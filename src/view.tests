@@ -61,6 +61,7 @@ test "a small terminal is asked to grow, and q still quits" {
 test "a screen of any size can be drawn" (columns: u8, rows: u8) {
   var player = Player.new((Int(columns), Int(rows)))
   _ = player.press("8wad")
+  _ = player.press("1n5\rwn0\r")
 }
 
 test "typing in any recorded run earns exactly its score and its stars" {
@@ -101,6 +102,9 @@ test "a perfect demo draws a full crowd, and an idle one nobody" {
   expect screen_after(end).lines()[12][..43].is_blank()
 }
 
+// The remix box takes every key itself, so the session can't list the ones that it uses.
+const box_keys: List<tui.Key> = [:enter, :escape, :char('0'), :char('5'), :backspace, :up, :down]
+
 test "no key lowers a best score, and only undo, redo and b change earlier frames" (
   choices: List<u8>,
 ) {
@@ -108,17 +112,23 @@ test "no key lowers a best score, and only undo, redo and b change earlier frame
   var player = Player.new()
   _ = player.press("")
   for choice in choices {
-    events = player.session.active_events().filter(event => event != :key(:char('q'), :plain))
+    events = if player.app.dialog is some(:remix_box(_)) {
+      box_keys.map(key => tui.Event.key(key, :plain))
+    } else {
+      player.session.active_events().filter(event => event != :key(:char('q'), :plain))
+    }
+
     event = events[choice % events.size]
     before = player.app.editors
     player.session.send_event(event)
     _ = player.press("")
 
-    for puzzle, editor in player.app.editors {
-      expect editor.best.score() >= before[puzzle].best.score()
+    for puzzle, earlier in before {
+      editor = player.app.editors[puzzle]
+      expect editor.best.score() >= earlier.best.score()
       if event is not :key(:char('u' | 'r' | 'b'), _) {
-        kept = min(editor.cursor, before[puzzle].cursor) + 1
-        expect editor.replay.worlds[..kept] == before[puzzle].replay.worlds[..kept]
+        kept = min(editor.cursor, earlier.cursor) + 1
+        expect editor.replay.worlds[..kept] == earlier.replay.worlds[..kept]
       }
     }
   }
