@@ -49,10 +49,8 @@ fn show_help(edit app: App) {
         3. DROPS  The first digit picks the fruit and the last its column, so 94
                   is golden, in column 4. It lands {game.drop_height} frames later. A hop can
                   catch it one frame early.
+        Catch every good fruit and no rotten one for a flawless bonus of {game.flawless_bonus}.
         """)
-      ui.text(
-        "Catch every good fruit and no rotten one for a flawless bonus of {game.flawless_bonus}."
-      )
       ui.text("""
         a d w s    set the next frame's stick   ← →       step a frame
         Backspace  rub out the last frame       ↑ ↓       jump between drops

@@ -137,6 +137,7 @@ test "no key lowers a best score, and only undo, redo and b change earlier frame
 test "the whole help fits, and no key edits the script behind it" {
   var player = Player.new()
   shown = player.press("?w")
+  expect shown.contains("THE PERFECT ATTRACT MODE") and shown.contains("q quit")
   expect shown.contains("Script this cabinet's demo") and shown.contains("Press Enter to play")
   expect player.press("\r").contains("FRAME 00/08") and player.app.dialog is none
 }
