@@ -123,6 +123,7 @@ pub fn App.shown(self) -> read Editor {
 
 pub fn App.choose_stage(edit self, index: Size) {
   require @editors.has(Puzzle { stage: index })
+  claim @editors == old @editors
 
   @puzzle = Puzzle { stage: index }
   @remix_stage = none
@@ -131,6 +132,11 @@ pub fn App.choose_stage(edit self, index: Size) {
 
 // `stage` is the one from this remix's verdict.
 pub fn App.open_remix(edit self, puzzle: Puzzle, stage: Frozen<Stage>) {
+  claim @puzzle == puzzle and @screening is none
+
+  // Every script, best script, cursor and history stays as she left it, including this remix's.
+  claim every opened, earlier in old @editors { @editors[opened] == earlier }
+
   if not @editors.has(puzzle) {
     @editors[puzzle] = first_editor(stage.layout, @loaded.get(puzzle))
   }

@@ -43,13 +43,30 @@ fn with_targets(name: Str, hint: Str, layout: Layout) -> Stage {
 // The first ending with at least this many thirds of the highest score. It's flawed if any with its
 // score is, so the top target's run shows whether a flawed script gets the highest score.
 fn lowest_reaching(endings: [Ending], thirds: Int) -> Ending {
+  require endings.size > 0
+  require every at in 1..endings.size { endings[at - 1].score <= endings[at].score }
+  spec highest = endings[endings.size - 1].score
+  claim endings.has(result) and result.score * 3 >= highest * thirds
+  claim every ending in endings {
+    if ending.score * 3 >= highest * thirds { result.score <= ending.score }
+  }
+
   top = endings[endings.size - 1].score
   endings.first_where(ending => ending.score * 3 >= top * thirds)
     else panic("the highest score is negative, though rotten fruit can always be dodged")
 }
 
-fn verdict_on(take stage: Stage) -> Verdict {
+spec fn is_fair(stage: Stage) -> Bool {
+  stage.targets.size == 3
+    and stage.targets[0].score() < stage.targets[1].score() < stage.targets[2].score()
+    and stage.targets[2].last_world().is_flawless
+    and stage.stars_for(Replay.idle(stage.layout)) == 0
+}
+
+fn verdict_on(stage: Stage) -> Verdict {
   require stage.targets.size == 3
+  claim (result is :fair(_)) == is_fair(stage)
+  claim if result is :fair(judged) { judged.value == stage }
 
   low = stage.targets[0].score()
   middle = stage.targets[1].score()

@@ -32,6 +32,11 @@ pub fn handle(edit app: App) {
 }
 
 fn press(edit app: App, take chooser: Chooser, event: Event) {
+  // No key in the box reaches a script, or chooses another stage.
+  claim every puzzle, earlier in (old app).editors { app.editors.get(puzzle) == earlier }
+  claim app.puzzle.stage == (old app).puzzle.stage
+  claim if event is not :key(:enter, _) { app.puzzle == (old app).puzzle }
+
   match event {
     :key(:char(letter), :plain) => if letter.to_digit(10) is some(digit) {
       chooser.type_digit(digit)
