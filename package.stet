@@ -9,3 +9,7 @@ limits src/main.stet
   // The game can only get a number by drawing it, which records its user. The list on the screen and
   // the search for a remix's targets look ahead.
   only src/stream, src/number_list, src/search may use src/stream.number_at
+
+// This test writes the file that it starts the program on.
+limits test/run.stet
+  only test/run may use files

@@ -1,6 +1,8 @@
 // Types into the built program, PROGRAM, on a terminal of its own, and checks what it draws. It
-// perfects the first stage and the longest, and then starts again from the saved file.
+// perfects the first stage and the longest, and then starts again from the saved file. Then it
+// times the longest stage's remixes, with 1,000 of them in the file.
 import exec
+import io
 import net
 import settings
 import tasks
@@ -10,12 +12,15 @@ import extra/tui
 fn wait_for(terminal: net.Conn, edit screen: tui.Pane, text: Str) {
   while not screen.frame(0).text().contains(text) {
     output = tasks.limit_waits(10s, () => terminal.next()) catch _ { none }
-    _ = screen.push(output else panic("it didn't show {text}, but {screen.frame(0).text()}"))
+    bytes = output else panic("it didn't show {text}, but {screen.frame(0).text()}")
+    _ = screen.push(bytes)
+    if bytes.contains(text) { return }  // On a busy machine, the next frame may have come too.
   }
 }
 
 // Runs the program once. Each step has keys to type, and text that the screen must then show.
-fn play(steps: [(Str, Str)]) {
+// Returns how long it took to start, and then how long each step took.
+fn play(steps: [(Str, Str)]) -> List<Duration> {
   program = settings.program("PROGRAM") else panic("PROGRAM isn't set")
   options = exec.Start {
     input: :terminal,
@@ -25,13 +30,17 @@ fn play(steps: [(Str, Str)]) {
     input_permit: exec.any_input(),
   }
 
+  started = Clock.monotonic()
   :started(child) = exec.start("{program} demo.json", options) else panic("it didn't start")
   terminal = Exec.stream(child, :input) else panic("it has no terminal")
   var screen = tui.Pane.new(80, 24, 0)
   wait_for(terminal, edit screen, "THE PERFECT ATTRACT MODE")
+  var times: List<Duration> = [Clock.monotonic() - started]
   for (keys, expected) in steps {
+    typed = Clock.monotonic()
     terminal.add(keys.bytes)
     wait_for(terminal, edit screen, expected)
+    times.push(Clock.monotonic() - typed)
   }
 
   terminal.add("q".bytes)
@@ -39,13 +48,45 @@ fn play(steps: [(Str, Str)]) {
   // Read to the end, since it can't end while the terminal's buffer is full.
   while tasks.limit_waits(10s, () => terminal.next()) is not none {}
   if not exec.wait_for_end(child) is :exited(0) { panic("it didn't end cleanly") }
+  times
+}
+
+fn check_time(what: Str, time: Duration, limit: Duration) {
+  if time >= limit { panic("{what} took {time}") }
+}
+
+fn play_remixes() {
+  scripts = "\{\"current\": \"{"<^>.".repeat(9)}\", \"best\": \"{">^<.".repeat(9)}\"}"
+  entries = List.filled_by(1000, index => "\"Saturday Night #{index + 8}\": {scripts}")
+  io.save("demo.json", "\{\"stages\": \{{entries.join(", ")}}}")
+
+  times = play([
+    ("8n", "1,000 remixes"),
+    ("7\r", "working"),
+    ("", "☆ 1200   ☆☆ 2400   ☆☆☆ 3600"),
+    ("n\r", "Saturday Night #1008 ═"),
+    ("n7\r", "Saturday Night #7 ═"),
+    (".<^>^^<<>^^<<^.<.<>>>^>^>^<^<<>>>>>>", "your script 3600 flawless"),
+  ])
+  check_time("starting", times[0], 1s)
+  check_time("opening a remix", times[2] + times[3], 5s)
+  check_time("opening the next one", times[4], 5s)
+
+  // She types for long enough that several saves fall between her keys.
+  var steps: List<(Str, Str)> = [("8n7\r", "your script 3600 flawless"), ("1", "FRAME 00/08")]
+  for _ in 0..1000 {
+    steps.extend([("w", "FRAME 01/08"), ("\x7f", "FRAME 00/08")])
+  }
+
+  for time in play(steps)[3..] { check_time("a key", time, 500ms) }
 }
 
 fn main() {
-  play([
+  _ = play([
     ("\r", "FRAME 00/08"),
     ("w ", "SCORE 1000"),
     ("8.....^^>.^^>>.^^^.<>...<.<..<<.<.<<.", "PERFECT! No script can score more than 3900."),
   ])
-  play([("8", "your script 3900 flawless"), ("1", "your script 1000 flawless")])
+  _ = play([("8", "your script 3900 flawless"), ("1", "your script 1000 flawless")])
+  play_remixes()
 }
