@@ -76,8 +76,6 @@ pub fn Editor.world(self) -> read World { @replay.worlds[@cursor] }
 
 pub fn Editor.is_at_end(self) -> Bool { @cursor == @replay.script.size }
 
-pub fn Editor.has_work(self) -> Bool { not @replay.is_idle() or not @best.is_idle() }
-
 // Stops at either end of the script.
 pub fn Editor.go_to(edit self, frame: Int) {
   claim @replay == old @replay and @best == old @best

@@ -67,8 +67,10 @@ fn answer(edit app: App, typed: chooser.Typed?) {
   list = if typed is some(number) {
     ListNumber.of(number) else return refuse(edit app, "Lists are numbered from 1 to {last_list}.")
   } else {
-    next_candidate(app)
-      else return refuse(edit app, "There's no new fair remix after this one: none is left.")
+    next_candidate(app) else return refuse(
+      edit app,
+      "You asked for a new fair remix, but none is left after this one.",
+    )
   }
 
   puzzle = Puzzle { stage: app.puzzle.stage, remix: list }

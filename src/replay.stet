@@ -83,8 +83,6 @@ pub fn Replay.letters(self) -> Text {
   letters
 }
 
-pub fn Replay.is_idle(self) -> Bool { @script.all(stick => stick == :center) }
-
 pub fn Replay.last_world(self) -> read World { @worlds[@script.size] }
 
 pub fn Replay.score(self) -> Int {
