@@ -1,7 +1,7 @@
 # Notes
 
 ## Open questions
-None.
+- Should a number that's pasted into the remix box be entered? It's ignored, like any paste, though a friend may well send one.
 
 ## Rules that must always hold
 1. The same inputs on the same stage always give me the same score.
