@@ -1,7 +1,7 @@
 # Notes
 
 ## Open questions
-- Should a number that's pasted into the remix box be entered? It's ignored, like any paste, though a friend may well send one.
+None.
 
 ## Rules that must always hold
 1. The same inputs on the same stage always give me the same score.
@@ -13,6 +13,8 @@
 7. A remix's stage and number always give me the same list, targets and recorded runs, and typing in a run gets its target's score.
 8. No script beats a remix's top target, and only a flawless one equals it.
 9. Nothing that I do on one remix changes the scripts, undo history or best score of another, or of an original stage.
+10. Taking a remix off my list leaves every other remix and every original stage as it was.
+11. A remix that I took off stays off until I change its script.
 
 ## Other rules
 - Every step and every hop draws a number for its dust. Only a centered stick draws none.
@@ -30,7 +32,7 @@
 - The undo history is kept for each stage and each remix, and isn't saved.
 - Scripts are saved only if the command line names a file, and the program reaches no other.
 - If two copies share a file, a stage or a remix keeps the script that was saved last, and the better of their best scripts.
-- If the file is removed or replaced while the program runs, the next save puts back each stage and remix that it lacks, and any better best script. Nothing is written until a script changes.
+- If the file is removed or replaced while the program runs, the next save puts back each stage and remix that it lacks, and any better best script. Nothing is written until a script changes or a remix is taken off her list.
 - A file that can't be read as progress is refused and never overwritten. A failed save is shown and tried again, even if its edit has been undone. If the last one fails, the unsaved scripts are printed, and the exit code is 1 unless a signal ended the program.
 - With no file, `q` asks before it loses a script or a best script, on a stage or a remix, but not about one that only undo could bring back. Ctrl-C doesn't ask.
 
@@ -40,10 +42,19 @@
 - A target's recorded run is flawed if any script with that score is. Of those that are left it's the first in dictionary order, where the order is rest, left, right, hop.
 - A remix is unfair if a flawed script gets the highest score, if its targets aren't three different scores, or if resting throughout earns a star. It's refused with the first of those reasons that applies.
 - Opening a remix takes under five seconds, and the screen says meanwhile that it's working. Keys that are typed meanwhile take effect afterwards. Going back to one before she quits is immediate.
-- The box holds a number of up to five digits, in which leading zeros don't count. Only digits, Backspace, Up, Down, Enter and Esc do anything there, apart from Ctrl-C and Ctrl-Z.
-- After a refusal the box stays open, with the reason and nothing typed.
-- Enter with nothing typed opens the next fair remix that she hasn't worked on, counting up from after the one on screen, or from 1 on an original stage. It doesn't go round after 99999.
-- She has worked on a remix if its script or its best script isn't all rests. The box lists those in order of number. Down picks the next above the number in the box and Up the next below, and both stop at the ends. With nothing typed, Down picks the first and Up the last.
+- The box holds a number of up to five digits, in which leading zeros don't count. Only digits, Backspace, Up, Down, `x`, Enter and Esc do anything there, apart from Ctrl-C and Ctrl-Z. A paste is ignored there too, even of a number.
+- If Enter is refused, the box stays open, with the reason and nothing typed.
+- Enter with nothing typed opens the next fair remix that isn't on her list, counting up from after the one on screen, or from 1 on an original stage. It doesn't go round after 99999.
+- She has worked on a remix if its script or its best script isn't all rests. Those that she hasn't taken off are her list, which the box counts and shows in order of number. Down picks the next above the number in the box and Up the next below, and both stop at the ends. With nothing typed, Down picks the first and Up the last.
 - The top row's stars count only the original stages. On a remix, its stage is the one that's highlighted there.
 - A remix is saved once she has worked on it, under its title, such as "Early Bird #7". With 1,000 in the file, the program starts within a second, and saving doesn't make typing lag.
 - An unfair remix that was put in the file by hand is listed and kept, and is refused if she opens it.
+
+### Taking a remix off her list
+- In the box, `x` takes the number that's there off this stage's list, without asking, and says "#7 is off your list." If it isn't listed, the box says "#7 isn't on your list." Either way the box stays open with the number in it, and what's behind it stays on screen. With nothing typed, `x` does nothing.
+- The box names `x` whenever it lists something.
+- A remix that's off keeps its script, best script and undo history, because of rule 6. So it opens as she left it, it's still saved, and with no file `q` still asks about it.
+- Any change to its script puts it back, including one by undo, redo or `b`, and one that she then undoes. A key that leaves the script as it was doesn't.
+- With a file, it's still off after a restart. If a removed file gets it back, it's off there too. A file that replaces hers and has the remix decides whether it's off, as it does its script.
+- If two copies share a file, a save only changes whether a remix is off if she has taken it off, or changed its script, in that copy since its last save. If she does one in each copy, the later save wins. Taking it off doesn't replace a script that the other copy saved, and the other's box shows the change after a restart.
+- If the last save fails, a remix that she has just taken off is printed with the unsaved scripts, and marked as off her list.
