@@ -135,6 +135,12 @@ test "no key in the box reaches a script, or chooses a stage" {
   expect not player.session.has_quit()
 }
 
+test "a paste in the box is ignored" {
+  var player = player_with([5, 9])
+  before = player.press("n5")
+  expect player.press("\x1b[200~{each("7", "7\r", "x")}\x1b[201~") == before
+}
+
 test "n pauses the playback" {
   var player = Player.new()
   _ = player.press(" ")
