@@ -19,6 +19,8 @@ pub type App {
   pub readonly editors: Map<Puzzle, Frozen<Editor>>,
   // What the file held at the start. A remix only gets an editor when she opens it.
   pub readonly loaded: Frozen<Map<Puzzle, Scripts>>,
+  // The remixes that she has taken off her list. They keep their scripts, so no work is lost.
+  pub readonly off_list: Frozen<Set<Puzzle>> = Frozen.of(Set()),
   // The one on screen, and its targets if it's a remix.
   pub readonly puzzle: Puzzle = Puzzle { stage: 0 },
   remix_stage: Frozen<Stage>? = none,
@@ -89,15 +91,21 @@ pub fn App.scripts(self) -> Map<Puzzle, Scripts> {
   scripts
 }
 
-// The numbers of the remixes of the stage on screen that she has worked on, in order.
-pub fn App.worked_on(self) -> List<ListNumber> {
+// The numbers of the remixes of the stage on screen that she has worked on and hasn't taken off her
+// list, in order.
+pub fn App.listed(self) -> List<ListNumber> {
   @scripts()
-    .filter_map((puzzle, scripts) => if puzzle.stage == @puzzle.stage and scripts.has_work() {
-      puzzle.remix
-    } else {
-      none
+    .filter_map((puzzle, scripts) => {
+      is_listed = puzzle.stage == @puzzle.stage and scripts.has_work() and not @off_list.has(puzzle)
+      if is_listed { puzzle.remix } else { none }
     })
     .sorted()
+}
+
+// `list` is the number of a remix of the stage on screen.
+pub fn App.take_off_list(edit self, list: ListNumber) {
+  puzzle = Puzzle { stage: @puzzle.stage, remix: list }
+  @off_list.edit_value(off_list => _ = off_list.add(puzzle))
 }
 
 // The puzzle has to be one that she has opened, or that was loaded.
@@ -197,10 +205,16 @@ pub fn App.stop_watching(edit self) { @screening = none }
 
 // Calls `change` on her script, unless that's hidden behind a recorded run. It returns the notice.
 fn App.edit_script(edit self, change: fn(edit Editor) -> Text) {
+  before = @own().replay.script
   @notice = if @screening is none {
     @editors[@puzzle].edit_value(editor => change(edit editor))
   } else {
     "This is a recorded run. Press Esc to return to your script."
+  }
+
+  // Changing a remix's script puts it back on her list.
+  if @own().replay.script != before and @off_list.has(@puzzle) {
+    @off_list.edit_value(off_list => _ = off_list.swap_remove(@puzzle))
   }
 }
 

@@ -3,10 +3,12 @@ import ./puzzle { ListNumber, Puzzle, last_list }
 
 pub type Typed = Int where 0 <= it <= last_list
 
+// Why Enter or x did nothing, or else which remix x took off her list.
+pub type Reply = refusal(Text) | taken_off(ListNumber)
+
 pub data Chooser {
   typed: Typed? = none,
-  // Why the last Enter opened nothing.
-  refusal: Text = "",
+  reply: Reply? = none,
   // After Enter, the remix that has to be judged before there's an answer.
   awaited: Puzzle? = none,
 }

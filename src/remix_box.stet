@@ -38,12 +38,15 @@ fn press(edit app: App, take chooser: Chooser, event: Event) {
   claim if event is not :key(:enter, _) { app.puzzle == (old app).puzzle }
 
   match event {
+    :key(:char('x'), :plain) => if chooser.typed is some(number) {
+      chooser.reply = take_off(edit app, number)
+    }
     :key(:char(letter), :plain) => if letter.to_digit(10) is some(digit) {
       chooser.type_digit(digit)
     }
     :key(:backspace, :plain) | :key(:char('h'), :ctrl) => chooser.rub_out()
-    :key(:up, :plain) => chooser.pick_previous(app.worked_on())
-    :key(:down, :plain) => chooser.pick_next(app.worked_on())
+    :key(:up, :plain) => chooser.pick_previous(app.listed())
+    :key(:down, :plain) => chooser.pick_next(app.listed())
     :key(:enter, :plain) => return answer(edit app, chooser.typed)
     :key(:escape, :plain) => {
       app.dialog = none
@@ -53,6 +56,13 @@ fn press(edit app: App, take chooser: Chooser, event: Event) {
   }
 
   app.dialog = :remix_box(chooser)
+}
+
+fn take_off(edit app: App, number: chooser.Typed) -> chooser.Reply {
+  list = app.listed().first_where(listed => listed == number)
+    else return :refusal("#{number} isn't on your list.")
+  app.take_off_list(list)
+  :taken_off(list)
 }
 
 fn judge(edit app: App, puzzle: Puzzle) {
@@ -84,18 +94,20 @@ fn answer(edit app: App, typed: chooser.Typed?) {
   }
 }
 
-// The next remix that she hasn't worked on, and that isn't known to be unfair.
+// The next remix that isn't on her list, and that isn't known to be unfair.
 fn next_candidate(app: App) -> ListNumber? {
-  worked_on = Set.of(app.worked_on())
+  listed = Set.of(app.listed())
   for list in (app.puzzle.remix else 0) + 1..=last_list {
     verdict = app.verdicts.get(Puzzle { stage: app.puzzle.stage, remix: list })
-    if not worked_on.has(list) and verdict is not some(:unfair(_)) { return list }
+    if not listed.has(list) and verdict is not some(:unfair(_)) { return list }
   }
 
   none
 }
 
-fn refuse(edit app: App, refusal: Str) { app.dialog = :remix_box(Chooser { refusal }) }
+fn refuse(edit app: App, refusal: Str) {
+  app.dialog = :remix_box(Chooser { reply: :refusal(refusal) })
+}
 
 // The box isn't drawn while it waits, as a dialog would keep the next key from the remix.
 pub fn show(app: App, chooser: Chooser) {
@@ -107,19 +119,24 @@ pub fn show(app: App, chooser: Chooser) {
         "List number: {chooser.typed.map(number => "{number}") else ""}_",
         style: look.strong,
       )
-      if not chooser.refusal.is_empty() { ui.text(chooser.refusal, style: look.bad) }
+      match chooser.reply {
+        some(:refusal(refusal)) => ui.text(refusal, style: look.bad)
+        some(:taken_off(list)) => ui.text("#{list} is off your list.", style: look.good)
+        none => {}
+      }
+
       ui.text("""
         Type a number from 1 to {last_list} and press Enter, or just press Enter
         for the next fair remix that you haven't worked on. Esc closes this.
         """)
-      show_worked_on(app, chooser.typed)
+      show_listed(app, chooser.typed)
     })
   })
 }
 
 // A long list shows the part that's around the number in the box.
-fn show_worked_on(app: App, typed: chooser.Typed?) {
-  lists = app.worked_on()
+fn show_listed(app: App, typed: chooser.Typed?) {
+  lists = app.listed()
   if lists.is_empty() { return }
 
   middle = lists.count(list => list < (typed else 0))
@@ -129,6 +146,7 @@ fn show_worked_on(app: App, typed: chooser.Typed?) {
       "You've worked on {lists.size.with_noun("remix", "remixes")} of this stage. ↑ and ↓ pick one.",
       style: look.faint,
     )
+    ui.label("x takes it off this list, until you next change its script.", style: look.faint)
     for list in lists[first..].first_items(list_rows) {
       best = app.best_score(Puzzle { stage: app.puzzle.stage, remix: list })
       row = "{"#{list}".pad_end(8)}best {best}"

@@ -243,5 +243,98 @@ test "a remix from the file opens with its scripts, and one that's unfair is ref
   var player = player_with([2, 5])
   expect player.enter("n{down}\r").contains("#2 is unfair")
   expect player.enter("{up}\r").contains("stick ^....... ") and player.app.puzzle.remix == 5
-  expect player.app.worked_on() == [2, 5]
+  expect player.app.listed() == [2, 5]
+}
+
+// Works on three remixes of the third stage, and goes back to that stage.
+fn player_with_three() -> Player {
+  var player = Player.new()
+  _ = player.enter("3n2\r<n4\r<n7\r{perfect_early_bird_7}3")
+  player
+}
+
+const all_three: List<Text> = ["#2 best 0", "#4 best 0", "#7 best 1900"]
+
+test "x takes the number in the box off her list, and Up and Down go on from there" {
+  var player = player_with_three()
+  before = player.press("")
+  expect listed(player.press("n")) == all_three
+
+  shown = player.press("{down}{down}x")
+  expect shown.contains("List number: 4_") and shown.contains("#4 is off your list.")
+  expect shown.contains("2 remixes") and listed(shown) == ["#2 best 0", "#7 best 1900"]
+  expect player.press(down).contains("List number: 7_")
+  expect player.press(up).contains("List number: 2_")
+  expect player.press(escape) == before and before.contains("stick .................... ")
+}
+
+test "x does nothing with nothing typed, and says so if the number isn't listed" {
+  var player = player_with_three()
+  opened = player.press("n")
+  expect player.press("x") == opened
+
+  number = each(9, 0)
+  refused = player.press("{number}x")
+  expect refused.contains("#{number} isn't on your list.") and listed(refused) == all_three
+
+  twice = player.press("\x7f2xx")
+  expect twice.contains("#2 isn't on your list.") and listed(twice) == all_three[1..]
+}
+
+test "Enter alone can open a remix that's off her list, and looking at it doesn't put it back" {
+  var player = Player.new()
+  expect player.enter("3n1\r<3n\r").contains("Early Bird #2 ")
+  expect listed(player.press("n1x")).is_empty()
+  _ = player.press(escape)
+  expect player.enter("3n\r").contains("Early Bird #1 ")
+  _ = player.press("{right}t{escape}")
+  expect listed(player.press("n")).is_empty()
+}
+
+test "the remix on screen stays there, and any change to its script puts it back" {
+  var player = player_with_three()
+  before = player.press("n4\r")
+  expect player.press("n4x{escape}") == before and before.contains("Early Bird #4 ")
+  keys = each("{home}w", "{home}wu", "{home}i", "\x7fw", "ur", "bw", "{home}xw", "{home}cw")
+  expect listed(player.press("{keys}n")) == all_three
+}
+
+test "a key that leaves its script as it was doesn't put it back" {
+  var player = player_with_three()
+  _ = player.press("n4\rn4x{escape}")
+  keys = each("{home}<", "s", "s\x7f", "x", "i", "c", "r", "{end}w", "tw", " ", "3w", "n7\r{home}w")
+  expect listed(player.press("{keys}n")) == ["#2 best 0", "#7 best 1900"]
+}
+
+test "a remix that's off her list keeps its script, its best score and its history" {
+  var player = player_with_three()
+  _ = player.press("n7\r{home}c3n7x{escape}")
+  shown = player.press("n7\r")
+  expect shown.contains("stick .................... ") and shown.contains("your best 1900")
+  expect player.press("u").contains("your script 1900 flawless")
+  expect listed(player.press("n")) == all_three
+}
+
+test "x leaves the same number on another stage's list" {
+  var player = player_with_three()
+  expect player.enter("4n2x").contains("#2 isn't on your list.")
+  expect listed(player.enter("\r>n2x")).is_empty()
+  expect listed(player.press("{escape}3n")) == all_three
+}
+
+test "with no file, q still asks about a remix that's off her list" {
+  var player = Player.new()
+  _ = player.enter("3n2\r<n2x{escape}")
+  expect player.press("q").contains("Quit and lose your scripts?")
+}
+
+test "the box names x just when it lists something, and fits the screen at its fullest" {
+  var player = player_with([5])
+  expect player.press("n").contains("x takes") and not player.press("5x").contains("x takes")
+
+  player = player_with(List<ListNumber>.filled_by(20, index => index + 1))
+  shown = player.enter(each("n9x", "n99999x", "n3\r"))
+  expect shown.contains("x takes it off this list, until you next change its script.")
+  expect listed(shown).size == list_rows and shown.contains("Remix One Bad Apple")
+  expect shown.contains("THE PERFECT ATTRACT MODE") and shown.contains("q quit")
 }
