@@ -55,6 +55,6 @@ None.
 - The box names `x` whenever it lists something.
 - A remix that's off keeps its script, best script and undo history, because of rule 6. So it opens as she left it, it's still saved, and with no file `q` still asks about it.
 - Any change to its script puts it back, including one by undo, redo or `b`, and one that she then undoes. A key that leaves the script as it was doesn't.
-- With a file, it's still off after a restart. If a removed file gets it back, it's off there too. A file that replaces hers and has the remix decides whether it's off, as it does its script.
-- If two copies share a file, a save only changes whether a remix is off if she has taken it off, or changed its script, in that copy since its last save. If she does one in each copy, the later save wins. Taking it off doesn't replace a script that the other copy saved, and the other's box shows the change after a restart.
+- With a file, it's still off after a restart. If the file is removed or replaced while the program runs, the next save takes it off there too, unless that file records that she has put it back.
+- If two copies share a file, a save only overrules the other's record of whether a remix is off if she has taken it off, or changed its script, in that copy since its last save. If she does one in each copy, the later save wins. Taking it off doesn't replace a script that the other copy saved, and the other's box shows the change after a restart.
 - If the last save fails, a remix that she has just taken off is printed with the unsaved scripts, and marked as off her list.

@@ -21,6 +21,9 @@ pub type App {
   pub readonly loaded: Frozen<Map<Puzzle, Scripts>>,
   // The remixes that she has taken off her list. They keep their scripts, so no work is lost.
   pub readonly off_list: Frozen<Set<Puzzle>> = Frozen.of(Set()),
+  // The remixes that she has taken off, or put back by changing their scripts, since the last save.
+  // One that's on her list counts too, as another copy of the program may have taken it off.
+  pub list_changes: Set<Puzzle> = Set(),
   // The one on screen, and its targets if it's a remix.
   pub readonly puzzle: Puzzle = Puzzle { stage: 0 },
   remix_stage: Frozen<Stage>? = none,
@@ -74,14 +77,14 @@ fn first_editor(layout: Layout, loaded: read Scripts?) -> Frozen<Editor> {
 }
 
 // Carries on from a file, at the first stage that isn't perfect yet.
-pub fn App.resume(take loaded: Map<Puzzle, Scripts>) -> App {
+pub fn App.resume(take loaded: Map<Puzzle, Scripts>, take off_list: Set<Puzzle> = Set()) -> App {
   app = App.new(loaded)
   unfinished = originals.first_where(puzzle => {
     stage = stages[puzzle.stage]
     stage.stars_for(app.editors[puzzle].best) < stage.targets.size
   })
 
-  App { ..app, puzzle: unfinished else originals[0], has_file: true }
+  App { ..app, off_list: Frozen.of(off_list), puzzle: unfinished else originals[0], has_file: true }
 }
 
 // Her scripts as they are now, including those of the remixes that she hasn't opened.
@@ -106,6 +109,7 @@ pub fn App.listed(self) -> List<ListNumber> {
 pub fn App.take_off_list(edit self, list: ListNumber) {
   puzzle = Puzzle { stage: @puzzle.stage, remix: list }
   @off_list.edit_value(off_list => _ = off_list.add(puzzle))
+  @list_changes.add(puzzle)
 }
 
 // The puzzle has to be one that she has opened, or that was loaded.
@@ -213,8 +217,12 @@ fn App.edit_script(edit self, change: fn(edit Editor) -> Text) {
   }
 
   // Changing a remix's script puts it back on her list.
-  if @own().replay.script != before and @off_list.has(@puzzle) {
-    @off_list.edit_value(off_list => _ = off_list.swap_remove(@puzzle))
+  if @own().replay.script != before and @puzzle.remix is not none {
+    if @off_list.has(@puzzle) {
+      @off_list.edit_value(off_list => _ = off_list.swap_remove(@puzzle))
+    }
+
+    @list_changes.add(@puzzle)
   }
 }
 

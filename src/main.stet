@@ -32,7 +32,13 @@ data State {
 }
 
 fn State.new(file: Path?) -> State {
-  var app = if file is some(path) { App.resume(progress.load(path)) } else { App.new() }
+  var app = if file is some(path) {
+    loaded = progress.load(path)
+    App.resume(loaded.scripts, loaded.off_list)
+  } else {
+    App.new()
+  }
+
   if not app.has_work() { app.dialog = :help }
   State { app }
 }
@@ -49,20 +55,23 @@ fn State.unsaved(self) -> List<Puzzle> {
   unsaved
 }
 
-fn State.save(edit self, path: Path) {
-  edited = @unsaved()
-  if edited.is_empty() { return }
+fn State.is_saved(self) -> Bool { @app.list_changes.is_empty() and @unsaved().is_empty() }
 
+fn State.save(edit self, path: Path) {
+  if @is_saved() { return }
+
+  edited = @unsaved()
   scripts = @app.scripts()
   @failed = edited
-  progress.save(path, scripts, edited)
+  progress.save(path, scripts, edited, @app.off_list.value, @app.list_changes)
   @failed.clear()
+  @app.list_changes.clear()
   for puzzle in edited { @saved[puzzle] = scripts[puzzle] }
 }
 
 // She can play on after a failure, and the save is tried again.
 fn State.autosave(edit self, path: Path) {
-  if not @unsaved().is_empty() and ui.every("save", save_interval) {
+  if not @is_saved() and ui.every("save", save_interval) {
     @app.warning.clear()
     @save(path) catch e { @app.warning = "Not saved: {e}" }
   }
@@ -85,9 +94,11 @@ fn run_on_screen(edit state: State, file: Path?) -> ui.Ending {
 
 // These are in the letters that she can type back in.
 fn print_unsaved(state: State) {
-  for puzzle in state.unsaved() {
-    scripts = progress.scripts_of(state.app.editors[puzzle].value)
-    Console.print("{puzzle.name()}: script {scripts.current}  best {scripts.best}")
+  own = state.app.scripts()
+  for puzzle in Set.of(state.unsaved()).union(state.app.list_changes) {
+    scripts = own[puzzle]
+    mark = if state.app.off_list.has(puzzle) { "  (off your list)" } else { "" }
+    Console.print("{puzzle.name()}: script {scripts.current}  best {scripts.best}{mark}")
   }
 }
 

@@ -47,6 +47,7 @@ type Step =
   | undo
   | other_stage
   | remix
+  | take_off
   | save
   | save_on_failing_disk
   | lose_file
@@ -69,10 +70,13 @@ test "after a save, the file has every script, whatever came before" (seed: u64)
         :fair(stage) = remix.judge(0, list) else panic("it's unfair")
         state.app.open_remix(Puzzle { stage: 0, remix: list }, stage)
       }
+      :take_off => if state.app.listed().first() is some(list) { state.app.take_off_list(list) }
       :save => {
         state.save("demo.json")
-        expect progress.load("demo.json").filter((_, scripts) => scripts.has_work())
+        loaded = progress.load("demo.json")
+        expect loaded.scripts.filter((_, scripts) => scripts.has_work())
           == state.app.scripts().filter((_, scripts) => scripts.has_work())
+        expect loaded.off_list == state.app.off_list.value
       }
       :save_on_failing_disk => {
         state.app.apply(:set(:right))

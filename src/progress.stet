@@ -12,9 +12,20 @@ pub data Scripts is Json { current: Text, best: Text }
 
 // The keys are the names of stages and remixes, so renaming a stage would orphan its scripts. An
 // entry with any other key is kept as it is.
-data Progress { stages: Map<Text, Scripts> = Map() }
+data Progress {
+  stages: Map<Text, Scripts> = Map(),
+  // Each remix that she has ever taken off her list, and whether it's still off. One that she has
+  // put back keeps its entry, so that another copy doesn't think that the file has lost it.
+  off_list: Map<Text, Bool> = Map(),
+}
 
-Progress is Json { is_saved = true }
+// Earlier versions refuse a file with `off_list`, so it's left out while it's empty.
+Progress is Json {
+  is_saved = true
+  omits_defaults = true
+}
+
+pub data Loaded { scripts: Map<Puzzle, Scripts>, off_list: Set<Puzzle> }
 
 pub data Damaged { reason: LogLine }
 
@@ -43,7 +54,7 @@ fn play(layout: Layout, letters: Str) -> Replay {
 
 // Returns the scripts that are in the file, as an editor would have them: one that was improved by
 // hand has become the best. A missing file means a new player.
-pub fn load(path: Path) -> Map<Puzzle, Scripts> {
+pub fn load(path: Path) -> Loaded {
   progress = decode(io.read(path)) catch io.Error { reason: :missing, .. } { Progress {} }
   var loaded = Map<Puzzle, Scripts>()
   for name, scripts in progress.stages {
@@ -51,17 +62,36 @@ pub fn load(path: Path) -> Map<Puzzle, Scripts> {
     loaded[puzzle] = scripts_of(scripts.resume(puzzle.layout()))
   }
 
-  loaded
+  off = progress.off_list.filter_map((name, is_off) => if is_off {
+    Puzzle.from_name(name)
+  } else {
+    none
+  })
+
+  Loaded { scripts: loaded, off_list: Set.of(off) }
 }
 
 // Merges her scripts into the file, which may have been removed or replaced, or may be shared with
 // another copy of the program. A puzzle that's already there keeps its script unless it's one of
-// those that she has `edited`, and keeps its best script unless she has a better one.
-pub fn save(path: Path, own: Map<Puzzle, Scripts>, edited: [Puzzle]) {
+// those that she has `edited`, and keeps its best script unless she has a better one. If the
+// file says whether a remix is off her list, that stands unless it's among the `list_changes`.
+pub fn save(
+  path: Path,
+  own: Map<Puzzle, Scripts>,
+  edited: [Puzzle],
+  off_list: Set<Puzzle> = Set(),
+  list_changes: Set<Puzzle> = Set(),
+) {
   io.update(path, wait: 1s, contents => {
     var progress = if contents is some(bytes) { decode(bytes) } else { Progress {} }
     for puzzle, scripts in own {
       name = puzzle.name()
+      if edit progress.off_list.get(name) is some(is_off) {
+        if list_changes.has(puzzle) { is_off = off_list.has(puzzle) }
+      } else if off_list.has(puzzle) {
+        progress.off_list[name] = true
+      }
+
       if edit progress.stages.get(name) is some(saved) {
         // She can't type during a save, so it only plays the scripts that differ.
         if saved != scripts {

@@ -11,7 +11,7 @@ fn editor_for(current: Str, best: Str) -> Editor {
 
 // The editor that each stage starts with.
 fn load_stages(path: Path) -> List<Editor> {
-  app = App.resume(load(path))
+  app = App.resume(load(path).scripts)
   originals.map(puzzle => app.editors[puzzle].value)
 }
 
@@ -150,7 +150,7 @@ fn save_remix(current: Str, best: Str, is_edited: Bool) {
 test "a remix is saved under its name, apart from its stage" {
   save_remix("<.......", "...>>>>>", true)
   expect io.read_text("demo.json").contains(`"One Bad Apple #5"`)
-  expect load("demo.json").into_list()
+  expect load("demo.json").scripts.into_list()
     == [(remix, Scripts { current: "<.......", best: "...>>>>>" })]
 }
 
@@ -160,19 +160,51 @@ test "a remix keeps the script that was edited last, and the best one on its own
   save_remix("^.......", in_file, true)
   save_remix("........", own, is_edited)
   current = if is_edited { "........" } else { "^......." }
-  expect load("demo.json")[remix] == Scripts { current, best: "...>>>>>" }
+  expect load("demo.json").scripts[remix] == Scripts { current, best: "...>>>>>" }
 }
 
 test "a remix that she hasn't worked on isn't saved" {
   save_remix("........", "........", each(true, false))
-  expect load("demo.json").is_empty() and not io.read_text("demo.json").contains("#")
+  expect load("demo.json").scripts.is_empty() and not io.read_text("demo.json").contains("#")
 }
 
 test "an entry that names no stage or remix is left alone" {
   name = each("Ninth Stage", "Ninth Stage #5", "One Bad Apple #05", "One Bad Apple #0")
   entry = Scripts { current: "^", best: "?" }
   io.save("demo.json", json.encode(Progress { stages: Map.of_pairs([(Text(name), entry)]) }))
-  expect load("demo.json").is_empty()
+  expect load("demo.json").scripts.is_empty()
   save_remix("<.......", "...>>>>>", true)
   expect decode(io.read("demo.json")).stages.get(name) == entry
+}
+
+test "a file from before remixes could be taken off has none off, and a save adds no field to it" {
+  io.save(
+    "demo.json",
+    `{"stages": {"One Bad Apple #5": {"current": "<.......", "best": "...>>>>>"}}}`,
+  )
+  expect load("demo.json").scripts.has(remix) and load("demo.json").off_list.is_empty()
+  save_remix(">.......", "...>>>>>", true)
+  expect not io.read_text("demo.json").contains("off_list")
+}
+
+test "a save only overrules what the file says of her list if she has changed that" {
+  (in_file, own, is_changed) = (each("", "true", "false"), each(true, false), each(true, false))
+  if in_file != "" {
+    io.save("demo.json", "\{\"off_list\": \{\"{remix.name()}\": {in_file}}}")
+  }
+
+  only_if = [Set<Puzzle>(), Set.of([remix])]
+  scripts = Map.of_pairs([(remix, Scripts { current: "<.......", best: "...>>>>>" })])
+  save("demo.json", scripts, [], only_if[Int(own)], only_if[Int(is_changed)])
+  loaded = load("demo.json")
+  expect loaded.off_list.has(remix)
+    == if is_changed or in_file == "" { own } else { in_file == "true" }
+  expect loaded.scripts == scripts
+}
+
+test "a name that's off the list and names no remix is left alone" {
+  io.save("demo.json", `{"off_list": {"Ninth Stage #5": true}}`)
+  expect load("demo.json").off_list.is_empty()
+  save_remix("<.......", "...>>>>>", true)
+  expect decode(io.read("demo.json")).off_list.get("Ninth Stage #5") == true
 }

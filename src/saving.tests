@@ -256,3 +256,104 @@ test "a remix's scripts are printed if they can't be saved" with scenarios {
     expect not process.terminal_output().contains("#9: script")
   })
 }
+
+// Leaves three remixes of the third stage in the file.
+fn save_three() {
+  process = start()
+  press(process, "\r3n2\r<n4\r<n7\r{perfect_early_bird_7}", "your script 1900")
+  quit(process)
+}
+
+// Opens a stage's box, reads the numbers that it lists, and closes it.
+fn listed(process: HostProcess, stage: Int) -> List<Text> {
+  press(process, "{stage}n", "List number")
+  rows = screen(process).lines().filter_map(line => {
+    (_, some(row)) = line.cut('#') else return none
+    [number, "best", ..] = row.words().list() else return none
+    some(Text(number))
+  })
+
+  close_box(process)
+  rows
+}
+
+fn close_box(process: HostProcess) {
+  process.type_text("\x1b")
+  expect becomes_true(2s, () => not screen(process).contains("List number"))
+}
+
+fn take_off(process: HostProcess, list: Int) {
+  press(process, "3n{list}x", "#{list} is off your list.")
+  close_box(process)
+}
+
+test "a remix is still off after a restart, and the others are as they were" with scenarios {
+  scenarios.run(main.main, autostart: false, () => {
+    first = start()
+    press(first, "\r3n2\r<n4\r<n7\r{perfect_early_bird_7}4n2\r>", "stick >.")
+    scenarios.wait(each(0s, 1s))
+    take_off(first, 2)
+    quit(first)
+
+    second = start()
+    expect listed(second, 3) == ["4", "7"] and listed(second, 4) == ["2"]
+    press(second, "n2\r", "stick >.")
+    press(second, "3n7\r", "your script 1900")
+    press(second, "n2\r", "stick <...")
+    quit(second)
+
+    third = start()
+    expect listed(third, 3) == ["4", "7"]
+    press(third, "n2\rw", "stick ^.")
+    quit(third)
+    expect listed(start(), 3) == ["2", "4", "7"]
+  })
+}
+
+test "taking a remix off is saved within a second, with the box still open" with scenarios {
+  scenarios.run(main.main, autostart: false, () => {
+    save_three()
+    first = start()
+    press(first, "3n2x", "#2 is off your list.")
+    scenarios.wait(1s)
+    first.signal(:kill)
+    expect listed(start(), 3) == ["4", "7"]
+  })
+}
+
+test "a remix stays off if the file is removed, or replaced by an older one" with scenarios {
+  scenarios.run(main.main, autostart: false, () => {
+    save_three()
+    older = read_file("demo.json") else panic("it wasn't saved")
+    first = start()
+    take_off(first, 2)
+    scenarios.wait(1s)
+    if each(true, false) {
+      scenarios.remove_file("demo.json")
+    } else {
+      write_file("demo.json", older)
+    }
+
+    press(first, "1w", "1★★★")
+    quit(first)
+
+    second = start()
+    expect listed(second, 3) == ["4", "7"]
+    press(second, "n2\r", "stick <...")
+  })
+}
+
+test "a remix that she took off is printed if that can't be saved" with scenarios {
+  scenarios.run(main.main, autostart: false, () => {
+    save_three()
+    process = start()
+    press(process, "", "FRAME 00/08")
+    write_file("demo.json", "my notes")
+    take_off(process, 7)
+    press(process, "", "Not saved")
+    process.type_text("q")
+    expect process.wait_for_exit(5s) == 1
+    scripts = "script {perfect_early_bird_7}  best {perfect_early_bird_7}"
+    expect process.terminal_output().contains("Early Bird #7: {scripts}  (off your list)")
+  })
+}
