@@ -1,7 +1,7 @@
 import random
 import ./model
 import ./player { Player, down, end, escape, home, left, right, screen_after, script_after, up }
-import ./puzzle { Puzzle }
+import ./puzzle { ListNumber, Puzzle }
 
 test "a joystick key sets the next frame and plays it" {
   expect script_after("adsw") == ("<>.^....", 4)
@@ -102,6 +102,7 @@ data PlainEditor {
   versions: List<(List<Stick>, Int)>,
   at: Size = 0,
   best: List<Stick>,
+  is_off_list: Bool = false,
 }
 
 fn PlainEditor.new(puzzle: Puzzle) -> PlainEditor {
@@ -113,6 +114,10 @@ fn PlainEditor.new(puzzle: Puzzle) -> PlainEditor {
 
 fn PlainEditor.score(self, script: [Stick]) -> Int {
   model.snapshots(@layout, script)[script.size].score
+}
+
+fn PlainEditor.is_listed(self) -> Bool {
+  not @is_off_list and (@versions[@at].0 + @best).any(stick => stick != :center)
 }
 
 fn PlainEditor.move_to(edit self, cursor: Int) { @versions[@at].1 = cursor.clamp(0, @best.size) }
@@ -147,6 +152,8 @@ fn PlainEditor.press(edit self, key: Str) {
     "r" => @at = min(@at + 1, @versions.size - 1)
     else => @move_to(if key == left { cursor - 1 } else if key == home { 0 } else { script.size })
   }
+
+  if @versions[@at].0 != script { @is_off_list = false }
 }
 
 // Undo is here twice, so that runs of it are common.
@@ -180,12 +187,18 @@ const some_puzzles: List<(Text, Puzzle)> = [
 test "the editing keys agree with a plain list of versions for each stage and remix" (seed: u64) {
   var rng = random.new(seed), player = Player.new(), current = Puzzle { stage: 0 }
   var plain = Map.of_pairs([(current, PlainEditor.new(current))])
-  for _ in 0..250 {
+  for _ in 0..270 {
     if rng.below(8) == 0 {
       (keys, puzzle) = some_puzzles[rng.below(some_puzzles.size)]
       player.press_unseen("{keys}!")  // A key that does nothing still waits for the search.
       current = puzzle
       _ = plain.get_or_insert(current, PlainEditor.new(current))
+    } else if rng.below(12) == 0 {
+      list = ListNumber([5, 9][rng.below(2)])
+      player.press_unseen("n{list}x{escape}")
+      if edit plain.get(Puzzle { ..current, remix: list }) is some(taken) and taken.is_listed() {
+        taken.is_off_list = true
+      }
     } else {
       key = some_keys[rng.below(some_keys.size)]
       player.press_unseen(key)
@@ -193,10 +206,14 @@ test "the editing keys agree with a plain list of versions for each stage and re
     }
 
     expect player.app.puzzle == current
+    listed = player.app.listed()
     for puzzle, expected in plain {
       editor = player.app.editors[puzzle]
       expect (editor.replay.script, editor.cursor) == expected.versions[expected.at]
       expect editor.best.script == expected.best
+      if puzzle.stage == current.stage and puzzle.remix is some(list) {
+        expect listed.has(list) == expected.is_listed()
+      }
     }
   }
 }

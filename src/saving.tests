@@ -357,3 +357,75 @@ test "a remix that she took off is printed if that can't be saved" with scenario
     expect process.terminal_output().contains("Early Bird #7: {scripts}  (off your list)")
   })
 }
+
+// Starts two copies on a file that has the three remixes.
+fn start_two() -> (HostProcess, HostProcess) {
+  save_three()
+  (first, second) = (start(), start())
+  for process in [first, second] { press(process, "", "FRAME 00/08") }
+  (first, second)
+}
+
+test "another copy doesn't put a remix back by saving" with scenarios {
+  scenarios.run(main.main, autostart: false, () => {
+    (first, second) = start_two()
+
+    // It may have opened that remix, or edited and saved it, before it's taken off.
+    second.type_text(each("", "3n2\r", "3n2\rw"))
+    scenarios.wait(1s)
+    take_off(first, 2)
+    quit(first)
+    press(second, "1w", "1★★★")
+    quit(second)
+
+    third = start()
+    expect listed(third, 3) == ["4", "7"]
+    press(third, "1", "your best 1000")
+  })
+}
+
+test "a change to its script in another copy puts it back, and the first leaves it on"
+    with scenarios {
+  scenarios.run(main.main, autostart: false, () => {
+    (first, second) = start_two()
+    take_off(first, 7)
+    scenarios.wait(1s)
+    (keys, script) = each(("w", "^<<."), ("wu", "<<<."))
+    press(second, "3n7\r{keys}", "stick {script}")
+    quit(second)
+    press(first, "1w", "1★★★")
+    quit(first)
+
+    third = start()
+    expect listed(third, 3) == ["2", "4", "7"]
+    press(third, "n7\r", "stick {script}")
+  })
+}
+
+test "taking a remix off keeps the script that another copy saved, even on a second try"
+    with scenarios {
+  scenarios.run(main.main, autostart: false, () => {
+    (first, second) = start_two()
+    press(second, "3n2\r{perfect_early_bird_7}", "FRAME 20/20")
+    quit(second)
+    if each(true, false) { scenarios.set_disk_fault(:error_after(0)) }
+    take_off(first, 2)
+    scenarios.wait(1s)
+    scenarios.set_disk_fault(:ok)
+    quit(first)
+
+    third = start()
+    expect listed(third, 3) == ["4", "7"]
+    press(third, "n2\r", "stick {perfect_early_bird_7}")
+  })
+}
+
+test "two copies that save at once keep both of their remixes off" with scenarios {
+  scenarios.run(main.main, autostart: false, () => {
+    (first, second) = start_two()
+    first.type_text("3n2x\x03")
+    second.type_text("3n7x\x03")
+    expect first.wait_for_exit(5s) == 130 and second.wait_for_exit(5s) == 130
+    expect listed(start(), 3) == ["4"]
+  })
+}
