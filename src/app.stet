@@ -65,6 +65,20 @@ pub type App {
     }
   }
 
+  // A remix that's off her list stays off just until its script changes.
+  claim every pub method {
+    every puzzle in old @off_list.value {
+      is_changed = (old @editors).has(puzzle)
+        and @editors[puzzle].replay.script != (old @editors)[puzzle].replay.script
+      if puzzle.remix is not none { @off_list.has(puzzle) == not is_changed }
+    }
+  }
+
+  // Nothing else takes one off.
+  claim every pub method except [take_off_list] {
+    every puzzle in @off_list.value { (old @off_list).has(puzzle) }
+  }
+
 pub fn App.new(take loaded: Map<Puzzle, Scripts> = Map()) -> App {
   editors = Map.of(originals, puzzle => (puzzle, first_editor(puzzle.layout(), loaded.get(puzzle))))
   App { editors, loaded: Frozen.of(loaded) }
@@ -107,6 +121,15 @@ pub fn App.listed(self) -> List<ListNumber> {
 
 // `list` is the number of a remix of the stage on screen.
 pub fn App.take_off_list(edit self, list: ListNumber) {
+  // That remix goes off her list, and no other goes off or comes back.
+  claim every other: Puzzle {
+    @off_list.has(other)
+      == ((old @off_list).has(other) or (other.stage == @puzzle.stage and other.remix == list))
+  }
+
+  // Every script, best script, cursor and history is as it was, and so is what's on screen.
+  claim identical(self, App { ..old self, off_list: @off_list, list_changes: @list_changes })
+
   puzzle = Puzzle { stage: @puzzle.stage, remix: list }
   @off_list.edit_value(off_list => _ = off_list.add(puzzle))
   @list_changes.add(puzzle)

@@ -37,6 +37,16 @@ fn press(edit app: App, take chooser: Chooser, event: Event) {
   claim app.puzzle.stage == (old app).puzzle.stage
   claim if event is not :key(:enter, _) { app.puzzle == (old app).puzzle }
 
+  // No key in the box puts a remix back, and only x takes one off: the one whose number is there.
+  claim every puzzle in (old app).off_list.value { app.off_list.has(puzzle) }
+  claim every puzzle in app.off_list.value {
+    (old app).off_list.has(puzzle)
+      or (event is :key(:char('x'), _)
+        and puzzle.stage == app.puzzle.stage
+        and puzzle.remix is some(list)
+        and (old chooser).typed == list)
+  }
+
   match event {
     :key(:char('x'), :plain) => if chooser.typed is some(number) {
       chooser.reply = take_off(edit app, number)
