@@ -1,6 +1,6 @@
 // Types into the built program, PROGRAM, on a terminal of its own, and checks what it draws. It
 // perfects the first stage and the longest, and then starts again from the saved file. Then it
-// times the longest stage's remixes, with 1,000 of them in the file.
+// times the longest stage's remixes, with 1,000 of them in the file, and takes those off her list.
 import exec
 import io
 import net
@@ -81,6 +81,16 @@ fn play_remixes() {
   for time in play(steps)[3..] { check_time("a key", time, 500ms) }
 }
 
+// This carries on from `play_remixes`, which leaves #7 to #1007 on her list.
+fn take_remixes_off() {
+  var steps: List<(Str, Str)> = [("8n7", "1,001 remixes")]
+  replies = List.filled_by(1000, index => "#{index + 8} is off your list.")
+  for reply in replies { steps.push(("\x1b[Bx", reply)) }
+  steps.push(("\x7f\x7f\x7f\x7f7\r", "Saturday Night #7 ═"))
+  for time in play(steps)[2..2 + replies.size] { check_time("taking a remix off", time, 500ms) }
+  check_time("starting", play([("8n", "1 remix of"), ("7\r", "#7 ═")])[0], 1s)
+}
+
 fn main() {
   _ = play([
     ("\r", "FRAME 00/08"),
@@ -89,4 +99,5 @@ fn main() {
   ])
   _ = play([("8", "your script 3900 flawless"), ("1", "your script 1000 flawless")])
   play_remixes()
+  take_remixes_off()
 }
