@@ -36,3 +36,35 @@ In a scratch copy, all 110 claims were still proved with these slips planted. A 
 - After a remix's search, the box clears her script and goes to stage 1.
 - `x` says that a remix is off, and leaves it on.
 - One star's share of the highest score is nothing, and not a third.
+
+## 2027-01-07, at b28f0cd
+This looked where the review above didn't, and found one bug, in what's printed after a failed save. No score or target was wrong, and nothing panicked. The code hasn't changed since that review, so its bug and its questions still stand.
+
+### Bug: it says that her scripts are printed, and loses most of them
+It happens in the built program, starting with no file:
+1. Run `tmp/main demo.json`. Press Enter and `w`, for three stars on stage 1. Press `3`, `n`, `7` and Enter, type `<<<.<>>><<>>.<<>>>>>`, for three stars on Early Bird #7, and press `q`.
+2. Run it again. While it runs, empty the file, as with `: > demo.json`.
+3. Press `4`, `a` and `q`.
+
+**The right answer:** the scripts of One Bad Apple, Early Bird #7 and Windfall are all printed. The program holds all three, and no file has any of them. NOTES.md says that the next save puts back each stage and remix that the file lacks, and that if the last save fails, the unsaved scripts are printed.
+
+**What it did:** it printed this, and exited with 1:
+
+    Windfall: script <.....................  best <.....................
+    attract: can't save your scripts, so they're printed above: that file doesn't hold valid progress: must be JSON, but is empty
+
+The file is still empty, so both perfect scripts are gone for good, along with their stars. The same happens if step 2 overwrites the file with other text, or removes its folder. "Not saved" is shown during play, but nothing says that her earlier work is at risk, and `q` doesn't ask. This isn't question 3 above, since here the program has noticed that the file is bad or gone.
+
+### For the owner to decide
+Both were seen, and neither breaks a rule.
+1. **With no file, Ctrl-C loses every script.** It doesn't ask, as NOTES.md says, and it prints nothing. Should it print her scripts, as a failed save does?
+2. **A copy that's stuck in a save slows the other's keys.** With one copy stopped by SIGSTOP in the middle of a save, each key after an edit in the other took two seconds. That one showed "Not saved", and lost nothing once the first went on.
+
+### What was tried
+All of it was in the built program, on a terminal.
+- 303 remixes each of stages 7 and 8, against a separate search of every script that takes no shortcut for fruit that's out of reach. All three targets and recorded runs agreed. The slowest opened in 0.6 s, and memory peaked at 126 MB.
+- That search also judged all 99,999 lists of stages 1 and 2, and about 4,000 each of stages 3 to 6. The program agreed on 158 of them, picked for the lowest and highest top scores among the fair ones and among each kind of unfair one. 83% of stage 1's are unfair, at most 48 in a row, and under 3% of any other stage's.
+- Two copies on one undamaged file, with 1,080 random edits, undos, presses of `x` and restarts, against the rules in NOTES.md.
+- 120 runs of 150 keys, with dialogs and searches among them. Sent all at once or one at a time, they gave the same screen, as did a redraw. Esc joined to each key, other terminals' Home and End, stray bytes, a long paste, playback and resizing worked too.
+- An unsaved edit survived SIGTERM, SIGINT, SIGHUP and SIGQUIT, a signal during a search, a closed terminal with SIGHUP ignored, and Ctrl-Z followed by `kill`, `exit` or closing the terminal. Forty `kill -9`s around saves left the file whole.
+- A limit on file size, a missing folder, a folder or a loop of links as the file, 255-byte and non-UTF-8 names, JSON of the wrong shape, and piped input or output.
