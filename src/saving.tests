@@ -429,3 +429,50 @@ test "two copies that save at once keep both of their remixes off" with scenario
     expect listed(start(), 3) == ["4"]
   })
 }
+
+// Leaves perfect scripts for One Bad Apple and Early Bird #7 in the file.
+fn save_two(file: Str = "demo.json") {
+  process = start(file)
+  press(process, "\rw3n7\r{perfect_early_bird_7}", "your script 1900")
+  quit(process)
+}
+
+// Starts a copy, and waits until it has read the file.
+fn resume(file: Str = "demo.json") -> HostProcess {
+  process = start(file)
+  press(process, "", "FRAME 00/")
+  process
+}
+
+// The lines with scripts that it printed once it had left the screen.
+fn printed(process: HostProcess) -> List<Text> {
+  (_, some(output)) = process.terminal_output().cut_text("\x1b[?1049l") else panic("it's running")
+  var pane = tui.Pane.new(200, 24, 0)
+  _ = pane.push(output.bytes)
+  pane.frame(0).text().lines().filter(line => line.contains(": script ")).map(line => Text(line))
+}
+
+const printed_apple = "One Bad Apple: script ^.......  best ^......."
+const printed_bird = "Early Bird #7: script {perfect_early_bird_7}  best {perfect_early_bird_7}"
+
+test "all her work is printed if the file is emptied or overwritten, or its folder is removed"
+    with scenarios {
+  file = "games/demo.json"
+  scenarios.run(main.main, autostart: false, files: [(file, `{}`)], () => {
+    save_two(file)
+    process = resume(file)
+    contents: Str? = each(some(""), some("hello"), none)
+    if contents is some(text) {
+      write_file(file, text)
+    } else {
+      scenarios.remove_file(file)
+      scenarios.main_host().edit_disk(disk => disk.folders.clear())
+    }
+
+    process.type_text("4aq")
+    expect process.wait_for_exit(5s) == 1 and read_file(file) == contents
+    windfall = "<".pad_end(22, '.')
+    expect printed(process)
+      == [printed_apple, printed_bird, "Windfall: script {windfall}  best {windfall}"]
+  })
+}
