@@ -438,16 +438,16 @@ fn save_two(file: Str = "demo.json") {
 }
 
 // Starts a copy, and waits until it has read the file.
-fn resume(file: Str = "demo.json") -> HostProcess {
+pub fn resume(file: Str = "demo.json") -> HostProcess {
   process = start(file)
   press(process, "", "FRAME 00/")
   process
 }
 
 // The lines with scripts that it printed once it had left the screen.
-fn printed(process: HostProcess) -> List<Text> {
+pub fn printed(process: HostProcess) -> List<Text> {
   (_, some(output)) = process.terminal_output().cut_text("\x1b[?1049l") else panic("it's running")
-  var pane = tui.Pane.new(200, 24, 0)
+  var pane = tui.Pane.new(200, 50, 0)
   _ = pane.push(output.bytes)
   pane.frame(0).text().lines().filter(line => line.contains(": script ")).map(line => Text(line))
 }
