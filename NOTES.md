@@ -15,6 +15,7 @@ None.
 9. Nothing that I do on one remix changes the scripts, undo history or best score of another, or of an original stage.
 10. Taking a remix off my list leaves every other remix and every original stage as it was.
 11. A remix that I took off stays off until I change its script.
+12. When I quit with a file, each stage and remix that I've worked on is in the file or is printed.
 
 ## Other rules
 - Every step and every hop draws a number for its dust. Only a centered stick draws none.
@@ -32,8 +33,9 @@ None.
 - The undo history is kept for each stage and each remix, and isn't saved.
 - Scripts are saved only if the command line names a file, and the program reaches no other.
 - If two copies share a file, a stage or a remix keeps the script that was saved last, and the better of their best scripts.
-- If the file is removed or replaced while the program runs, the next save puts back each stage and remix that it lacks, and any better best script. Nothing is written until a script changes or a remix is taken off her list.
-- A file that can't be read as progress is refused and never overwritten. A failed save is shown and tried again, even if its edit has been undone. If the last one fails, the unsaved scripts are printed, and the exit code is 1 unless a signal ended the program.
+- If the file is removed or replaced while the program runs, the next save puts back the work that it lacks: each stage and remix that isn't in it, any better best script, and any `x`. Nothing is written until a script changes or a remix is taken off her list.
+- A file that can't be read as progress is refused and never overwritten. A failed save is shown and tried again, even if its edit has been undone.
+- If the last save fails, the unsaved scripts are printed, with those of every stage and remix whose work the file lacks, opened or not. If the file is missing or unreadable, that's all her work. Each is printed once, in order of stage and number, and marked if it's off her list. The exit code is 1 unless a signal ended the program.
 - With no file, `q` asks before it loses a script or a best script, on a stage or a remix, but not about one that only undo could bring back. Ctrl-C doesn't ask.
 
 ### Remixes
@@ -57,4 +59,3 @@ None.
 - Any change to its script puts it back, including one by undo, redo or `b`, and one that she then undoes. A key that leaves the script as it was doesn't.
 - With a file, it's still off after a restart. If the file is removed or replaced while the program runs, the next save takes it off there too, unless that file records that she has put it back.
 - If two copies share a file, a save only overrules the other's record of whether a remix is off if she has taken it off, or changed its script, in that copy since its last save. If she does one in each copy, the later save wins. Taking it off doesn't replace a script that the other copy saved, and the other's box shows the change after a restart.
-- If the last save fails, a remix that she has just taken off is printed with the unsaved scripts, and marked as off her list.

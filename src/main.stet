@@ -8,7 +8,7 @@ import screen_io { ScreenIo }
 import terminal
 import extra/term_ui as ui
 import ./app { App }
-import ./progress { Scripts }
+import ./progress { Scripts, Work }
 import ./puzzle { Puzzle }
 import ./view
 
@@ -57,16 +57,20 @@ fn State.unsaved(self) -> List<Puzzle> {
 
 fn State.is_saved(self) -> Bool { @app.list_changes.is_empty() and @unsaved().is_empty() }
 
+fn State.work(self) -> Work {
+  Work { scripts: @app.scripts(), off_list: @app.off_list.value }
+}
+
 fn State.save(edit self, path: Path) {
   if @is_saved() { return }
 
   edited = @unsaved()
-  scripts = @app.scripts()
+  work = @work()
   @failed = edited
-  progress.save(path, scripts, edited, @app.off_list.value, @app.list_changes)
+  progress.save(path, work, edited, @app.list_changes)
   @failed.clear()
   @app.list_changes.clear()
-  for puzzle in edited { @saved[puzzle] = scripts[puzzle] }
+  for puzzle in edited { @saved[puzzle] = work.scripts[puzzle] }
 }
 
 // She can play on after a failure, and the save is tried again.
@@ -92,12 +96,14 @@ fn run_on_screen(edit state: State, file: Path?) -> ui.Ending {
   ending
 }
 
-// These are in the letters that she can type back in.
-fn print_unsaved(state: State) {
-  own = state.app.scripts()
-  for puzzle in Set.of(state.unsaved()).union(state.app.list_changes) {
-    scripts = own[puzzle]
-    mark = if state.app.off_list.has(puzzle) { "  (off your list)" } else { "" }
+// Prints all that the file may not have, in the letters that she can type back in.
+fn print_unsaved(state: State, path: Path) {
+  work = state.work()
+  puzzles =
+    Set.of(state.unsaved()).union(state.app.list_changes).union(progress.lacking(path, work))
+  for puzzle in puzzles.keys().sorted_by(puzzle => (puzzle.stage, puzzle.remix else 0)) {
+    scripts = work.scripts[puzzle]
+    mark = if work.off_list.has(puzzle) { "  (off your list)" } else { "" }
     Console.print("{puzzle.name()}: script {scripts.current}  best {scripts.best}{mark}")
   }
 }
@@ -112,7 +118,7 @@ fn main() -> u8 {
 
   if file is some(path) {
     state.save(path) catch e {
-      print_unsaved(state)
+      print_unsaved(state, path)
       return io.report(1, "attract: can't save your scripts, so they're printed above: {e}")
     }
   }

@@ -25,7 +25,8 @@ Progress is Json {
   omits_defaults = true
 }
 
-pub data Loaded { scripts: Map<Puzzle, Scripts>, off_list: Set<Puzzle> }
+// What a copy of the program loads from the file, and merges back into it.
+pub data Work { scripts: Map<Puzzle, Scripts>, off_list: Set<Puzzle> = Set() }
 
 pub data Damaged { reason: LogLine }
 
@@ -54,7 +55,7 @@ fn play(layout: Layout, letters: Str) -> Replay {
 
 // Returns the scripts that are in the file, as an editor would have them: one that was improved by
 // hand has become the best. A missing file means a new player.
-pub fn load(path: Path) -> Loaded {
+pub fn load(path: Path) -> Work {
   progress = decode(io.read(path)) catch io.Error { reason: :missing, .. } { Progress {} }
   var loaded = Map<Puzzle, Scripts>()
   for name, scripts in progress.stages {
@@ -68,27 +69,21 @@ pub fn load(path: Path) -> Loaded {
     none
   })
 
-  Loaded { scripts: loaded, off_list: Set.of(off) }
+  Work { scripts: loaded, off_list: Set.of(off) }
 }
 
 // Merges her scripts into the file, which may have been removed or replaced, or may be shared with
 // another copy of the program. A puzzle that's already there keeps its script unless it's one of
 // those that she has `edited`, and keeps its best script unless she has a better one. If the
 // file says whether a remix is off her list, that stands unless it's among the `list_changes`.
-pub fn save(
-  path: Path,
-  own: Map<Puzzle, Scripts>,
-  edited: [Puzzle],
-  off_list: Set<Puzzle> = Set(),
-  list_changes: Set<Puzzle> = Set(),
-) {
+pub fn save(path: Path, own: Work, edited: [Puzzle], list_changes: Set<Puzzle> = Set()) {
   io.update(path, wait: 1s, contents => {
     var progress = if contents is some(bytes) { decode(bytes) } else { Progress {} }
-    for puzzle, scripts in own {
+    for puzzle, scripts in own.scripts {
       name = puzzle.name()
       if edit progress.off_list.get(name) is some(is_off) {
-        if list_changes.has(puzzle) { is_off = off_list.has(puzzle) }
-      } else if off_list.has(puzzle) {
+        if list_changes.has(puzzle) { is_off = own.off_list.has(puzzle) }
+      } else if progress.has_lost_x(own, puzzle) {
         progress.off_list[name] = true
       }
 
@@ -106,14 +101,41 @@ pub fn save(
   })
 }
 
+// The puzzles that she has worked on, for which `save` would put back the scripts, a better best
+// script or an x. A file that's missing or can't be read lacks them all.
+pub fn lacking(path: Path, own: Work) -> Set<Puzzle> {
+  progress = decode(io.read(path)) catch _ { Progress {} }
+  var lacking = Set<Puzzle>()
+  for puzzle, scripts in own.scripts {
+    if scripts.has_work() and progress.lacks(own, puzzle) { lacking.add(puzzle) }
+  }
+
+  lacking
+}
+
+fn Progress.lacks(self, own: Work, puzzle: Puzzle) -> Bool {
+  saved = @stages.get(puzzle.name()) else return true
+  scripts = own.scripts[puzzle]
+  @has_lost_x(own, puzzle)
+    or (saved != scripts and has_better_best(puzzle.layout(), scripts, saved))
+}
+
+// Whether she has taken this remix off her list, and the file has no record of that.
+fn Progress.has_lost_x(self, own: Work, puzzle: Puzzle) -> Bool {
+  own.off_list.has(puzzle) and not @off_list.has(puzzle.name())
+}
+
+fn has_better_best(layout: Layout, own: Scripts, saved: Scripts) -> Bool {
+  play(layout, own.best).score() > saved.resume(layout).best.score()
+}
+
 fn merged(layout: Layout, saved: Scripts, own: Scripts, is_edited: Bool) -> Scripts {
-  saved_best = saved.resume(layout).best
   Scripts {
     current: if is_edited { own.current } else { saved.current },
-    best: if play(layout, own.best).score() > saved_best.score() {
+    best: if has_better_best(layout, own, saved) {
       own.best
     } else {
-      saved_best.letters()
+      saved.resume(layout).best.letters()
     },
   }
 }

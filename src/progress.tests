@@ -19,7 +19,7 @@ fn load_stages(path: Path) -> List<Editor> {
 fn save_stage(index: Size, editor: Editor) {
   var own = App.new().scripts()
   own[originals[index]] = scripts_of(editor)
-  save("demo.json", own, [originals[index]])
+  save("demo.json", Work { scripts: own }, [originals[index]])
 }
 
 test "a missing file is a new player" {
@@ -48,7 +48,7 @@ test "a stage that she hasn't edited keeps the file's script, and the better bes
   var scripts = App.new().scripts()
   scripts[originals[0]] = Scripts { current: ">.......", best: own }
   scripts[originals[1]] = scripts_of(Editor.new(stages[1].targets[0]))
-  save("demo.json", scripts, [originals[1]])
+  save("demo.json", Work { scripts }, [originals[1]])
   expect scripts_of(load_stages("demo.json")[0])
     == Scripts { current: "<.......", best: "^......." }
 }
@@ -144,7 +144,7 @@ const remix = Puzzle { stage: 0, remix: 5 }
 
 fn save_remix(current: Str, best: Str, is_edited: Bool) {
   own = Map.of_pairs([(remix, Scripts { current, best })])
-  save("demo.json", own, if is_edited { [remix] } else { [] })
+  save("demo.json", Work { scripts: own }, if is_edited { [remix] } else { [] })
 }
 
 test "a remix is saved under its name, apart from its stage" {
@@ -195,7 +195,7 @@ test "a save only overrules what the file says of her list if she has changed th
 
   only_if = [Set<Puzzle>(), Set.of([remix])]
   scripts = Map.of_pairs([(remix, Scripts { current: "<.......", best: "...>>>>>" })])
-  save("demo.json", scripts, [], only_if[Int(own)], only_if[Int(is_changed)])
+  save("demo.json", Work { scripts, off_list: only_if[Int(own)] }, [], only_if[Int(is_changed)])
   loaded = load("demo.json")
   expect loaded.off_list.has(remix)
     == if is_changed or in_file == "" { own } else { in_file == "true" }
@@ -207,4 +207,27 @@ test "a name that's off the list and names no remix is left alone" {
   expect load("demo.json").off_list.is_empty()
   save_remix("<.......", "...>>>>>", true)
   expect decode(io.read("demo.json")).off_list.get("Ninth Stage #5") == true
+}
+
+test "a file lacks a remix's scripts, a better best script or an x, but not a script that differs" {
+  (entry, record, is_lacking) = each(
+    (`{"current": "<.......", "best": "...>>>>>"}`, "true", false),
+    (`{"current": ">.......", "best": "...>>>>>"}`, "false", false),
+    (`{"current": "...>>>>>", "best": "........"}`, "true", false),
+    (`{"current": "<.......", "best": "<......."}`, "true", true),
+    (`{"current": "<.......", "best": "...>>>>>"}`, "", true),
+    ("", "true", true),
+    ("damaged", "true", true),
+  )
+  [entries, records] = [entry, record].map(value => if value == "" {
+    ""
+  } else {
+    "\"{remix.name()}\": {value}"
+  }) else panic("there are two")
+
+  io.save("demo.json", "\{\"stages\": \{{entries}}, \"off_list\": \{{records}}}")
+
+  var own = Work { scripts: App.new().scripts(), off_list: Set.of([remix]) }
+  own.scripts[remix] = Scripts { current: "<.......", best: "...>>>>>" }
+  expect lacking("demo.json", own).keys() == if is_lacking { [remix] } else { [] }
 }
