@@ -440,7 +440,7 @@ fn save_two(file: Str = "demo.json") {
 // Starts a copy, and waits until it has read the file.
 pub fn resume(file: Str = "demo.json") -> HostProcess {
   process = start(file)
-  press(process, "", "FRAME 00/")
+  press(process, "", "THE PERFECT ATTRACT MODE")
   process
 }
 
@@ -474,5 +474,67 @@ test "all her work is printed if the file is emptied or overwritten, or its fold
     windfall = "<".pad_end(22, '.')
     expect printed(process)
       == [printed_apple, printed_bird, "Windfall: script {windfall}  best {windfall}"]
+  })
+}
+
+test "quitting with no edit prints all her work if the file is overwritten" with scenarios {
+  scenarios.run(main.main, autostart: false, () => {
+    save_two()
+    first = resume()
+    take_off(first, 7)
+    quit(first)
+
+    second = resume()
+    write_file("demo.json", "hello")
+    second.type_text("q")
+    expect second.wait_for_exit(5s) == 1 and read_file("demo.json") == "hello"
+    expect printed(second) == [printed_apple, "{printed_bird}  (off your list)"]
+  })
+}
+
+test "ending with no edit puts back a file that was removed" with scenarios {
+  scenarios.run(main.main, autostart: false, () => {
+    save_two()
+    first = resume()
+    scenarios.remove_file("demo.json")
+    (keys, exit_code) = each(("q", 0), ("\x03", 130), ("", 143))
+    if keys == "" { first.signal(:term) } else { first.type_text(keys) }
+    expect first.wait_for_exit(5s) == exit_code and printed(first).is_empty()
+
+    second = resume()
+    press(second, "1", "your best 1000")
+    press(second, "3n", "#7      best 1900")
+  })
+}
+
+// How many writes, syncs and other changes the disk has been asked for.
+fn disk_changes() -> Int {
+  var changes = 0
+  scenarios.main_host().edit_disk(disk => changes = disk.changes_tried)
+  changes
+}
+
+test "with no work, quitting writes nothing, and doesn't mind what became of the file"
+    with scenarios {
+  scenarios.run(main.main, autostart: false, () => {
+    file = each("demo.json", "no-such-folder/demo.json")
+    process = resume(file)
+    contents: Str? = if file == "demo.json" { each(none, some("hello")) } else { none }
+    if contents is some(text) { write_file(file, text) }
+    before = disk_changes()
+    process.type_text("\r\x1b[C")
+    quit(process)
+    expect read_file(file) == contents and disk_changes() == before
+  })
+}
+
+test "if the file lacks nothing, quitting writes nothing" with scenarios {
+  scenarios.run(main.main, autostart: false, () => {
+    save_two()
+    by_hand = `{"stages": {"One Bad Apple": {"current": "^.......", "best": "........"}}}`
+    if each(false, true) { write_file("demo.json", by_hand) }
+    (contents, before) = (read_file("demo.json"), disk_changes())
+    quit(resume())
+    expect read_file("demo.json") == contents and disk_changes() == before
   })
 }
