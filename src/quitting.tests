@@ -11,6 +11,7 @@ import ./saving { printed, resume }
 type Start = untouched | listed | off_list
 type Visit = stay_away | look | hop
 type Mishap = nothing | removed | emptied | overwritten | backup_restored
+type Ending = q | control_c | terminate
 
 data History { list: ListNumber, start: Start, is_in_backup: Bool, early: Visit, late: Visit }
 
@@ -78,6 +79,21 @@ fn Mishap.strike(self, histories: [History]) {
   }
 }
 
+fn Ending.send(self, process: HostProcess) {
+  match self {
+    :q => process.type_text("q")
+    :control_c => process.type_text("\x03")
+    :terminate => process.signal(:term)
+  }
+}
+
+table exit_code_after(ending: Ending, has_printed: Bool) -> Int {
+  :terminate | _     => 143
+  _          | true  => 1
+  :control_c | false => 130
+  :q         | false => 0
+}
+
 fn expect_kept(history: History, mishap: Mishap, file: SavedFile, lines: [Text]) {
   // A backup's script stands, unless she edits it afterwards.
   is_overruled = mishap is :backup_restored and history.is_in_backup and history.late is not :hop
@@ -93,8 +109,9 @@ fn expect_kept(history: History, mishap: Mishap, file: SavedFile, lines: [Text])
 }
 
 test "each remix that she has worked on ends up in the file, or is printed once" with scenarios {
-  (mishap, is_disk_full) = (each(Mishap.all), each(false, true))
-  histories = every_history([:stay_away, :hop])
+  set_time_limit(120s)
+  (mishap, is_disk_full, ending) = (each(Mishap.all), each(false, true), each(Ending.all))
+  histories = every_history(if each(false, true) { [:stay_away, :hop] } else { [:stay_away] })
   scenarios.run(main.main, autostart: false, files: [("demo.json", file_with(histories))], () => {
     process = resume()
     for history in histories { visit(process, history.list, history.early) }
@@ -102,11 +119,12 @@ test "each remix that she has worked on ends up in the file, or is printed once"
     mishap.strike(histories)
     if is_disk_full { scenarios.set_disk_fault(:full, optional: true) }
     for history in histories { visit(process, history.list, history.late) }
-    process.type_text("q")
+    scenarios.wait(100ms)  // A signal would overtake her keys.
+    ending.send(process)
 
     exit_code = process.wait_for_exit(5s)
     lines = printed(process)
-    expect exit_code == if lines.is_empty() { 0 } else { 1 }
+    expect exit_code == exit_code_after(ending, not lines.is_empty())
     expect lines.is_empty() or is_disk_full or mishap is :emptied | :overwritten
     file = json.decode<SavedFile>(read_file("demo.json") else "") catch _ { SavedFile {} }
     for history in histories { expect_kept(history, mishap, file, lines) }
