@@ -33,7 +33,8 @@ None.
 - The undo history is kept for each stage and each remix, and isn't saved.
 - Scripts are saved only if the command line names a file, and the program reaches no other.
 - If two copies share a file, a stage or a remix keeps the script that was saved last, and the better of their best scripts.
-- If the file is removed or replaced while the program runs, the next save puts back the work that it lacks: each stage and remix that isn't in it, any better best script, and any `x`. Nothing is written until a script changes or a remix is taken off her list.
+- If the file is removed or replaced while the program runs, the next save puts back the work that it lacks: each stage and remix that isn't in it, any better best script, and any `x`. During play, nothing is written until a script changes or a remix is taken off her list.
+- Ending by `q`, Ctrl-C or a signal also puts back what the file lacks, with or without an edit. If it can't, that's a failed last save. If there's nothing to save or put back, nothing is written, and the state of the file doesn't affect the exit code.
 - A file that can't be read as progress is refused and never overwritten. A failed save is shown and tried again, even if its edit has been undone.
 - If the last save fails, the unsaved scripts are printed, with those of every stage and remix whose work the file lacks, opened or not. If the file is missing or unreadable, that's all her work. Each is printed once, in order of stage and number, and marked if it's off her list. The exit code is 1 unless a signal ended the program.
 - With no file, `q` asks before it loses a script or a best script, on a stage or a remix, but not about one that only undo could bring back. Ctrl-C doesn't ask.

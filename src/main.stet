@@ -62,8 +62,6 @@ fn State.work(self) -> Work {
 }
 
 fn State.save(edit self, path: Path) {
-  if @is_saved() { return }
-
   edited = @unsaved()
   work = @work()
   @failed = edited
@@ -96,11 +94,23 @@ fn run_on_screen(edit state: State, file: Path?) -> ui.Ending {
   ending
 }
 
-// Prints all that the file may not have, in the letters that she can type back in.
-fn print_unsaved(state: State, path: Path) {
-  work = state.work()
-  puzzles =
-    Set.of(state.unsaved()).union(state.app.list_changes).union(progress.lacking(path, work))
+// The last save is also made just to put back what the file lacks. If it fails, this prints all
+// that the file may not have.
+fn State.save_at_end(edit self, path: Path) {
+  work = @work()
+  lacking = progress.lacking(path, work)
+  if @is_saved() and lacking.is_empty() { return }
+
+  @save(path) catch e {
+    // The file may have changed meanwhile, and what this save put back may not last.
+    at_risk = lacking.union(progress.lacking(path, work))
+    print_scripts(work, at_risk.union(Set.of(@unsaved())).union(@app.list_changes))
+    fail e
+  }
+}
+
+// These are in the letters that she can type back in.
+fn print_scripts(work: Work, puzzles: Set<Puzzle>) {
   for puzzle in puzzles.keys().sorted_by(puzzle => (puzzle.stage, puzzle.remix else 0)) {
     scripts = work.scripts[puzzle]
     mark = if work.off_list.has(puzzle) { "  (off your list)" } else { "" }
@@ -117,8 +127,7 @@ fn main() -> u8 {
   }
 
   if file is some(path) {
-    state.save(path) catch e {
-      print_unsaved(state, path)
+    state.save_at_end(path) catch e {
       return io.report(1, "attract: can't save your scripts, so they're printed above: {e}")
     }
   }

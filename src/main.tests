@@ -72,7 +72,7 @@ test "after a save, the file has every script, whatever came before" (seed: u64)
       }
       :take_off => if state.app.listed().first() is some(list) { state.app.take_off_list(list) }
       :save => {
-        state.save("demo.json")
+        state.save_at_end("demo.json")
         loaded = progress.load("demo.json")
         expect loaded.scripts.filter((_, scripts) => scripts.has_work())
           == state.app.scripts().filter((_, scripts) => scripts.has_work())
@@ -87,14 +87,7 @@ test "after a save, the file has every script, whatever came before" (seed: u64)
         // She may take back the edit that this was saving.
         if rng.below(2) == 0 { state.app.undo() }
       }
-      :lose_file => {
-        io.remove("demo.json")
-
-        // Nothing is written until a script changes, so she edits a stage that she never undoes.
-        state.app.choose_stage(7)
-        state.app.apply(:set(:hop))
-        state.app.choose_stage(0)
-      }
+      :lose_file => io.remove("demo.json")
     }
   }
 }

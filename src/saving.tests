@@ -538,3 +538,14 @@ test "if the file lacks nothing, quitting writes nothing" with scenarios {
     expect read_file("demo.json") == contents and disk_changes() == before
   })
 }
+
+test "work that's put back is printed too, if it can't be synced" with scenarios {
+  scenarios.run(main.main, autostart: false, () => {
+    save_two()
+    process = resume()
+    scenarios.remove_file("demo.json")
+    scenarios.set_disk_fault(:error_after(each(0, 1)))
+    process.type_text("q")
+    expect process.wait_for_exit(5s) == 1 and printed(process) == [printed_apple, printed_bird]
+  })
+}
