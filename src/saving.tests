@@ -549,3 +549,31 @@ test "work that's put back is printed too, if it can't be synced" with scenarios
     expect process.wait_for_exit(5s) == 1 and printed(process) == [printed_apple, printed_bird]
   })
 }
+
+test "another copy doesn't hide a remix that she put back after the file was lost" with scenarios {
+  scenarios.run(main.main, autostart: false, () => {
+    first = start()
+    press(first, "\r3n7\r<", "stick <.")
+    scenarios.wait(1s)
+    backup = read_file("demo.json") else panic("it wasn't saved")
+    take_off(first, 7)
+    quit(first)
+
+    (editing, other) = (resume(), resume())
+    if each(true, false) {
+      scenarios.remove_file("demo.json")
+    } else {
+      write_file("demo.json", backup)
+    }
+
+    press(editing, "3n7\r{perfect_early_bird_7}", "your script 1900")
+    quit(editing)
+    is_edited = each(true, false)
+    if is_edited { press(other, "1w", "1★★★") }
+    quit(other)
+
+    last = resume()
+    press(last, "1", if is_edited { "your best 1000" } else { "your best -200" })
+    press(last, "3n", "#7      best 1900")
+  })
+}
