@@ -2,6 +2,7 @@
 import random
 import sockets { FakeSignals }
 import system { FakeDisk, FakeEnv, FakeLog, FakeStdin, FakeStdout }
+import tasks
 import unix { FakeTerminal }
 import ./puzzle { ListNumber }
 import ./remix
@@ -89,5 +90,77 @@ test "after a save, the file has every script, whatever came before" (seed: u64)
       }
       :lose_file => io.remove("demo.json")
     }
+  }
+}
+
+// Copies take turns on one file, and each saves at the end of its turn. Time is counted in turns.
+type Turn = edit_remix | take_off | edit_stage | restart
+type FileEvent = nothing | backed_up | restored | removed
+
+// `known_x` is when the x that it knows of was saved, if it has the remix off its list.
+data Player { state: State, known_x: Int? = none }
+
+const shared_remix = Puzzle { stage: 0, remix: 5 }
+
+// Each turn has a script of its own, so the file shows which edit it holds.
+fn script_for(turn: Int) -> Text { turn.to_radix(2, 8).replace("0", "<").replace("1", ">") }
+
+fn State.type_script(edit self, turn: Int) {
+  @app.go_to(0)
+  for letter in script_for(turn).chars {
+    @app.apply(:set(if letter == '<' { :left } else { :right }))
+  }
+}
+
+test "an x never hides a later edit, and is restored if there has been none" (seed: u64)
+    with Fs, Disk, FileInfo, FileControl = FakeDisk.new() {
+  :fair(stage) = remix.judge(0, 5) else panic("it's unfair")
+  var rng = random.new(seed), players = List.filled(3, Player { state: State.new("demo.json") })
+  var edits = Map<Text, Int>(), last_edit = -1, last_x = -1
+  var backup = `{}`, x_in_backup: Int? = none, x_in_file: Int? = none, is_back_by_backup = false
+  for turn in 0..100 {
+    _ = tasks.sleep(1s)
+    match FileEvent.all[rng.below(FileEvent.all.size)] {
+      :nothing => {}
+      :backed_up => if io.exists("demo.json") {
+        (backup, x_in_backup) = (io.read_text("demo.json"), x_in_file)
+      }
+      :restored => {
+        io.save("demo.json", backup)
+        (x_in_file, is_back_by_backup) = (x_in_backup, backup.contains("false"))
+      }
+      :removed => {
+        io.remove("demo.json")
+        (x_in_file, is_back_by_backup) = (none, false)
+      }
+    }
+
+    edit player = players[rng.below(players.size)]
+    match Turn.all[rng.below(Turn.all.size)] {
+      :edit_remix => {
+        player.state.app.open_remix(shared_remix, stage)
+        player.state.type_script(turn)
+        edits[script_for(turn)] = turn
+        (last_edit, player.known_x, x_in_file) = (turn, none, none)
+      }
+      :take_off => if player.state.app.listed() == [5] {
+        player.state.app.take_off_list(5)
+        (last_x, player.known_x, x_in_file) = (turn, turn, turn)
+      }
+      :edit_stage => {
+        player.state.app.choose_stage(0)
+        player.state.type_script(turn)
+      }
+      :restart => player = Player { state: State.new("demo.json"), known_x: x_in_file }
+    }
+
+    player.state.save_at_end("demo.json")
+    file = progress.load("demo.json")
+    script = file.scripts.get(shared_remix)?.current else continue
+    is_off = file.off_list.has(shared_remix)
+    if is_off and x_in_file is none { x_in_file = player.known_x }
+
+    if edits[script] > last_x { expect not is_off }
+    if player.known_x is some(x) and x > last_edit and not is_back_by_backup { expect is_off }
   }
 }
