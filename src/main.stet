@@ -29,18 +29,22 @@ data State {
   saved: Map<Puzzle, Scripts> = Map(),
   // Those whose last save failed, which may have left either the old scripts or the new ones.
   failed: List<Puzzle> = [],
+  // When the last edit or x that this copy knows of was saved, for each remix.
+  changed_at: Frozen<Map<Puzzle, Moment>>,
 }
 
 fn State.new(file: Path?) -> State {
+  var changed_at = Map<Puzzle, Moment>()
   var app = if file is some(path) {
     loaded = progress.load(path)
+    changed_at = loaded.changed_at
     App.resume(loaded.scripts, loaded.off_list)
   } else {
     App.new()
   }
 
   if not app.has_work() { app.dialog = :help }
-  State { app }
+  State { app, changed_at: Frozen.of(changed_at) }
 }
 
 fn State.unsaved(self) -> List<Puzzle> {
@@ -58,14 +62,14 @@ fn State.unsaved(self) -> List<Puzzle> {
 fn State.is_saved(self) -> Bool { @app.list_changes.is_empty() and @unsaved().is_empty() }
 
 fn State.work(self) -> Work {
-  Work { scripts: @app.scripts(), off_list: @app.off_list.value }
+  Work { scripts: @app.scripts(), off_list: @app.off_list.value, changed_at: @changed_at.value }
 }
 
 fn State.save(edit self, path: Path) {
   edited = @unsaved()
   work = @work()
   @failed = edited
-  progress.save(path, work, edited, @app.list_changes)
+  @changed_at = Frozen.of(progress.save(path, work, edited, @app.list_changes))
   @failed.clear()
   @app.list_changes.clear()
   for puzzle in edited { @saved[puzzle] = work.scripts[puzzle] }

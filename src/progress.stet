@@ -17,16 +17,23 @@ data Progress {
   // Each remix that she has ever taken off her list, and whether it's still off. One that she has
   // put back keeps its entry, so that another copy doesn't think that the file has lost it.
   off_list: Map<Text, Bool> = Map(),
+  // When an edit or an x of each remix was last saved. If the file has lost an x, only this can
+  // tell an edit that came after it from a backup that came before.
+  changed_at: Map<Text, Moment> = Map(),
 }
 
-// Earlier versions refuse a file with `off_list`, so it's left out while it's empty.
+// Earlier versions refuse a file with a field that they don't know, so an empty one is left out.
 Progress is Json {
   is_saved = true
   omits_defaults = true
 }
 
 // What a copy of the program loads from the file, and merges back into it.
-pub data Work { scripts: Map<Puzzle, Scripts>, off_list: Set<Puzzle> = Set() }
+pub data Work {
+  scripts: Map<Puzzle, Scripts>,
+  off_list: Set<Puzzle> = Set(),
+  changed_at: Map<Puzzle, Moment> = Map(),
+}
 
 pub data Damaged { reason: LogLine }
 
@@ -69,36 +76,72 @@ pub fn load(path: Path) -> Work {
     none
   })
 
-  Work { scripts: loaded, off_list: Set.of(off) }
+  times = progress.changed_at.filter_map((name, time) => (try Puzzle.from_name(name), time))
+  Work { scripts: loaded, off_list: Set.of(off), changed_at: Map.of_pairs(times) }
 }
 
 // Merges her scripts into the file, which may have been removed or replaced, or may be shared with
 // another copy of the program. A puzzle that's already there keeps its script unless it's one of
 // those that she has `edited`, and keeps its best script unless she has a better one. If the
 // file says whether a remix is off her list, that stands unless it's among the `list_changes`.
-pub fn save(path: Path, own: Work, edited: [Puzzle], list_changes: Set<Puzzle> = Set()) {
+// Returns her `changed_at`, with this save's time for those.
+pub fn save(
+  path: Path,
+  take own: Work,
+  edited: [Puzzle],
+  list_changes: Set<Puzzle> = Set(),
+) -> Map<Puzzle, Moment> {
   io.update(path, wait: 1s, contents => {
     var progress = if contents is some(bytes) { decode(bytes) } else { Progress {} }
-    for puzzle, scripts in own.scripts {
-      name = puzzle.name()
-      if edit progress.off_list.get(name) is some(is_off) {
-        if list_changes.has(puzzle) { is_off = own.off_list.has(puzzle) }
-      } else if progress.has_lost_x(own, puzzle) {
-        progress.off_list[name] = true
-      }
+    for puzzle in list_changes {
+      own.changed_at[puzzle] = progress.time_of_change(own, puzzle)
+    }
 
-      if edit progress.stages.get(name) is some(saved) {
-        // She can't type during a save, so it only plays the scripts that differ.
-        if saved != scripts {
-          saved = merged(puzzle.layout(), saved, scripts, edited.has(puzzle))
-        }
-      } else if scripts.has_work() {
-        progress.stages[name] = scripts
-      }
+    for puzzle, _ in own.scripts {
+      progress.merge(own, puzzle, edited.has(puzzle), list_changes.has(puzzle))
     }
 
     concat([json.pretty(json.encode(progress)), "\n"])
   })
+
+  own.changed_at
+}
+
+// This is after any change that she or the file knows of, even if the clock has been set back.
+fn Progress.time_of_change(self, own: Work, puzzle: Puzzle) -> Moment {
+  max(Clock.now(), max(@last_change(puzzle), own.last_change(puzzle)) + 1ms)
+}
+
+// In both of these, a change that an earlier version saved has no time, and comes before all
+// others.
+fn Progress.last_change(self, puzzle: Puzzle) -> Moment {
+  @changed_at.get(puzzle.name()) else Moment.epoch()
+}
+
+fn Work.last_change(self, puzzle: Puzzle) -> Moment { @changed_at.get(puzzle) else Moment.epoch() }
+
+fn Progress.merge(edit self, own: Work, puzzle: Puzzle, is_edited: Bool, is_list_change: Bool) {
+  (name, scripts) = (puzzle.name(), own.scripts[puzzle])
+  var is_own_change = is_list_change
+  if edit @stages.get(name) is some(saved) {
+    // She can't type during a save, so it only plays the scripts that differ.
+    if saved != scripts { saved = merged(puzzle.layout(), saved, scripts, is_edited) }
+  } else if scripts.has_work() {
+    @stages[name] = scripts
+    is_own_change = true
+  }
+
+  if edit @off_list.get(name) is some(is_off) {
+    if is_list_change { is_off = own.off_list.has(puzzle) }
+  } else if @has_lost_x(own, puzzle) {
+    @off_list[name] = true
+    is_own_change = true
+  }
+
+  // The time goes with the edit or the x that it belongs to, even when that's put back.
+  if is_own_change and @stages.has(name) and own.changed_at.get(puzzle) is some(time) {
+    @changed_at[name] = time
+  }
 }
 
 // The puzzles that she has worked on, for which `save` would put back the scripts, a better best
@@ -120,9 +163,12 @@ fn Progress.lacks(self, own: Work, puzzle: Puzzle) -> Bool {
     or (saved != scripts and has_better_best(puzzle.layout(), scripts, saved))
 }
 
-// Whether she has taken this remix off her list, and the file has no record of that.
+// Whether she has taken this remix off her list, and the file has no record of that, nor of a later
+// edit.
 fn Progress.has_lost_x(self, own: Work, puzzle: Puzzle) -> Bool {
-  own.off_list.has(puzzle) and not @off_list.has(puzzle.name())
+  own.off_list.has(puzzle)
+    and not @off_list.has(puzzle.name())
+    and @last_change(puzzle) <= own.last_change(puzzle)
 }
 
 fn has_better_best(layout: Layout, own: Scripts, saved: Scripts) -> Bool {

@@ -19,7 +19,7 @@ fn load_stages(path: Path) -> List<Editor> {
 fn save_stage(index: Size, editor: Editor) {
   var own = App.new().scripts()
   own[originals[index]] = scripts_of(editor)
-  save("demo.json", Work { scripts: own }, [originals[index]])
+  _ = save("demo.json", Work { scripts: own }, [originals[index]])
 }
 
 test "a missing file is a new player" {
@@ -48,7 +48,7 @@ test "a stage that she hasn't edited keeps the file's script, and the better bes
   var scripts = App.new().scripts()
   scripts[originals[0]] = Scripts { current: ">.......", best: own }
   scripts[originals[1]] = scripts_of(Editor.new(stages[1].targets[0]))
-  save("demo.json", Work { scripts }, [originals[1]])
+  _ = save("demo.json", Work { scripts }, [originals[1]])
   expect scripts_of(load_stages("demo.json")[0])
     == Scripts { current: "<.......", best: "^......." }
 }
@@ -144,7 +144,7 @@ const remix = Puzzle { stage: 0, remix: 5 }
 
 fn save_remix(current: Str, best: Str, is_edited: Bool) {
   own = Map.of_pairs([(remix, Scripts { current, best })])
-  save("demo.json", Work { scripts: own }, if is_edited { [remix] } else { [] })
+  _ = save("demo.json", Work { scripts: own }, if is_edited { [remix] } else { [] })
 }
 
 test "a remix is saved under its name, apart from its stage" {
@@ -177,7 +177,7 @@ test "an entry that names no stage or remix is left alone" {
   expect decode(io.read("demo.json")).stages.get(name) == entry
 }
 
-test "a file from before remixes could be taken off has none off, and a save adds no field to it" {
+test "a file from before remixes could be taken off has none off, and a save adds no list to it" {
   io.save(
     "demo.json",
     `{"stages": {"One Bad Apple #5": {"current": "<.......", "best": "...>>>>>"}}}`,
@@ -195,7 +195,7 @@ test "a save only overrules what the file says of her list if she has changed th
 
   only_if = [Set<Puzzle>(), Set.of([remix])]
   scripts = Map.of_pairs([(remix, Scripts { current: "<.......", best: "...>>>>>" })])
-  save("demo.json", Work { scripts, off_list: only_if[Int(own)] }, [], only_if[Int(is_changed)])
+  _ = save("demo.json", Work { scripts, off_list: only_if[Int(own)] }, [], only_if[Int(is_changed)])
   loaded = load("demo.json")
   expect loaded.off_list.has(remix)
     == if is_changed or in_file == "" { own } else { in_file == "true" }
@@ -230,4 +230,25 @@ test "a file lacks a remix's scripts, a better best script or an x, but not a sc
   var own = Work { scripts: App.new().scripts(), off_list: Set.of([remix]) }
   own.scripts[remix] = Scripts { current: "<.......", best: "...>>>>>" }
   expect lacking("demo.json", own).keys() == if is_lacking { [remix] } else { [] }
+}
+
+test "a file from before changes had times keeps its x, until an edit is saved" {
+  entries = `"stages": {"One Bad Apple #5": {"current": "<.......", "best": "...>>>>>"}}`
+  records = `"off_list": {"One Bad Apple #5": true}`
+  io.save("demo.json", "\{{entries}, {records}}")
+  own = load("demo.json")
+  io.remove("demo.json")
+  is_edited = each(true, false)
+  if is_edited {
+    _ = save("demo.json", Work { scripts: own.scripts }, [remix], Set.of([remix]))
+  }
+
+  _ = save("demo.json", own, [])
+  expect load("demo.json").off_list.has(remix) == not is_edited
+}
+
+test "changing a remix that she hasn't worked on leaves no trace of it" {
+  scripts = Map.of_pairs([(remix, Scripts { current: "........", best: "........" })])
+  _ = save("demo.json", Work { scripts }, [], Set.of([remix]))
+  expect not io.read_text("demo.json").contains("#")
 }

@@ -577,3 +577,24 @@ test "another copy doesn't hide a remix that she put back after the file was los
     press(last, "3n", "#7      best 1900")
   })
 }
+
+test "nor if the edit was undone, the clock went back, or that copy never knew of the x"
+    with scenarios {
+  scenarios.run(main.main, autostart: false, () => {
+    save_two()
+    backup = read_file("demo.json") else panic("it wasn't saved")
+    unaware = resume()
+    first = resume()
+    take_off(first, 7)
+    scenarios.wait(1s)
+    is_aware = each(true, false)
+    editing = if is_aware { resume() } else { unaware }
+    if is_aware { scenarios.move_clock(-1h) }
+
+    write_file("demo.json", backup)
+    press(editing, "3n7\r{each("w", "wu")}1", "One Bad Apple ═")
+    quit(editing)
+    quit(first)
+    expect listed(resume(), 3) == ["7"]
+  })
+}
