@@ -1,5 +1,5 @@
 import ./editor { Editor }
-import ./player { Player, end, home, right, screen_after }
+import ./player { Player, end, escape, home, right, screen_after }
 
 test "the cabinet shows the frame at the cursor" {
   expect screen_after("").contains("FRAME 00/08")
@@ -146,4 +146,34 @@ test "the key rows are shown whole, and they and the help name n" {
   rows = screen_after("").lines()[22..]
   expect rows[0].ends_with("t target  ? help") and rows[1].ends_with("1-8 stage  n remix  q quit")
   expect screen_after("?").contains("n          remix this stage")
+}
+
+fn Player.resize(edit self, size: (Int, Int)) -> Text {
+  @session.resize(size)
+  @press("")
+}
+
+test "on a small terminal, nothing covers the message, and no key edits a script" {
+  var player = Player.new((60, 20))
+  player.app.dialog = :help
+  small = player.press("")
+  expect small.contains("Enlarge to 80x24") and not small.contains("Script this")
+  expect player.press("\rw") == small
+  expect player.resize((80, 24)).contains("Press Enter to play")
+  expect player.press("\r").contains("stick ........ ")
+
+  _ = player.press("w")
+  _ = player.resize((80, 23))
+  expect player.press("uq").contains("Quit and lose your scripts?")
+  _ = player.press(escape)
+  expect player.resize((80, 24)).contains("stick ^....... ") and not player.session.has_quit()
+}
+
+test "on a small terminal, the box takes no key, and comes back with its number" {
+  var player = Player.new()
+  before = player.press("3n2\r<n4\r<n7\r<3n4")
+  expect not player.resize((79, 24)).contains("List number")
+  _ = player.press("x5\r")
+  expect player.resize((80, 24)) == before
+  expect before.contains("List number: 4_") and before.contains("3 remixes")
 }
