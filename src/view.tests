@@ -1,5 +1,5 @@
 import ./editor { Editor }
-import ./player { Player, end, escape, home, right, screen_after }
+import ./player { Player, down, end, escape, home, left, right, screen_after, up }
 
 test "the cabinet shows the frame at the cursor" {
   expect screen_after("").contains("FRAME 00/08")
@@ -176,4 +176,60 @@ test "on a small terminal, the box takes no key, and comes back with its number"
   _ = player.press("x5\r")
   expect player.resize((80, 24)) == before
   expect before.contains("List number: 4_") and before.contains("3 remixes")
+}
+
+// Ways to start: on a script with something to undo and redo, under each dialog, during a search,
+// and while her script or a recorded run is playing.
+const openings: List<Text> = ["", "?", "n", "n5", "n9\r", " ", "t"]
+
+// Every key that has a character, and those that the program names.
+fn any_key(choice: u8) -> Text {
+  if 32 <= choice < 128 { return "{Char(choice)}" }
+  others: List<Text> = ["\r", escape, "\t", "\x08", left, right, up, down, home, end]
+  others[choice % others.size]
+}
+
+test "whatever she types on a small screen, enlarging it brings back just what was there" (
+  choices: List<u8>,
+  columns: u8,
+  rows: u8,
+) {
+  set_time_limit(120s)
+  opening = each(openings)
+  size = if columns < 80 { (Int(columns), Int(rows)) } else { (Int(columns), Int(rows) % 24) }
+  var player = Player.new()
+  before = player.press("n5\radwu{opening}")
+  app = copy player.app
+  small = player.resize(size)
+  for choice in choices {
+    key = any_key(choice)
+    if key == "q" { continue }
+    expect player.press(key) == small
+  }
+
+  expect player.wait(500ms) == small and player.app == app
+  expect player.resize((80, 24)) == before and not player.session.has_quit()
+}
+
+test "on a small screen, q asks over whatever was open, and saying no brings that back" {
+  var player = Player.new()
+  before = player.press("n5\radwu{each(openings)}")
+  small = player.resize(each((79, 24), (80, 23), (60, 20)))
+  asking = player.press("q")
+  expect asking.contains("Enlarge to 80x24") and asking.contains("Quit and lose your scripts?")
+  expect player.press("wx5\r") == asking
+
+  // The question stays if she enlarges the screen before she answers.
+  is_enlarged = each(false, true)
+  if is_enlarged {
+    expect player.resize((80, 24)).contains("Quit and lose your scripts?")
+  }
+
+  _ = player.press("wx5\r")
+  answer = each("y", "n", escape)
+  after = player.press(answer)
+  expect player.session.has_quit() == (answer == "y")
+  if answer != "y" {
+    expect (is_enlarged or after == small) and player.resize((80, 24)) == before
+  }
 }
