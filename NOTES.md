@@ -17,6 +17,7 @@ None.
 11. A remix that I took off stays off until I change its script.
 12. When I quit with a file, each stage and remix that I've worked on is in the file or is printed.
 13. While the file holds the edit that put a remix back, only a new `x` hides it.
+14. No key changes a script or my list while the screen is too small to show it.
 
 ## Other rules
 - Every step and every hop draws a number for its dust. Only a centered stick draws none.
@@ -39,6 +40,7 @@ None.
 - A file that can't be read as progress is refused and never overwritten. A failed save is shown and tried again, even if its edit has been undone.
 - If the last save fails, the unsaved scripts are printed, with those of every stage and remix whose work the file lacks, opened or not. If the file is missing or unreadable, that's all her work. Each is printed once, in order of stage and number, and marked if it's off her list. The exit code is 1 unless a signal ended the program.
 - With no file, `q` asks before it loses a script or a best script, on a stage or a remix, but not about one that only undo could bring back. Ctrl-C doesn't ask.
+- Below 80 by 24, the screen says "Enlarge to 80x24", with no help page or box over it. Only `q`, the answers to its question, Ctrl-C, Ctrl-Z and Ctrl-L do anything, even if the box was open. Enlarging brings back what was there, including the help page or the box with its number, and playback goes on from where it was.
 
 ### Remixes
 - A remix is a stage's start, drop frames and birds on another list, from 1 to 99999. A list's number is its seed. A remix on its stage's own list is still a puzzle of its own.

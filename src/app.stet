@@ -11,7 +11,7 @@ import ./stages { Stage, stages }
 // A target's recorded run, which she can step through but not change.
 pub data Screening { star: Size, viewer: Editor }
 
-pub type Dialog = help | quit_warning | remix_box(Chooser)
+pub type Dialog = help | remix_box(Chooser)
 
 pub type App {
   // One for each stage, and one for each remix that she has opened. The whole App is copied at
@@ -32,6 +32,8 @@ pub type App {
   pub readonly screening: Screening? = none,
   pub is_playing: Bool = false,
   pub dialog: Dialog? = none,
+  // The question hides any dialog, which comes back if she keeps playing.
+  pub is_asking_to_quit: Bool = false,
   pub readonly has_file: Bool = false,
   // The answer to the last key, if it needs one.
   pub notice: Text = "",

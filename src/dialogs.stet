@@ -7,27 +7,27 @@ import ./look
 import ./remix_box
 
 pub fn show(edit app: App) {
+  if app.is_asking_to_quit { return show_quit_warning(edit app) }
   dialog = app.dialog else return
   match dialog {
     :help => show_help(edit app)
-    :quit_warning => show_quit_warning(edit app)
     :remix_box(chooser) => remix_box.show(app, chooser)
   }
 }
 
 // The key for quitting is next to those for the joystick, so it's easy to hit by mistake.
 pub fn quit_or_warn(edit app: App) {
-  if app.has_work() and not app.has_file { app.dialog = :quit_warning } else { ui.quit() }
+  if app.has_work() and not app.has_file { app.is_asking_to_quit = true } else { ui.quit() }
 }
 
-fn show_quit_warning(edit app: App) {
+pub fn show_quit_warning(edit app: App) {
   ui.dialog("quit", "Quit and lose your scripts?", width: :fixed(56), gap: 1, () => {
     ui.text(
       "They're only kept if you start the program with a file's name, as in: attract demo.json"
     )
     if ui.is_pressed(:char('y'), help: "quit") { ui.quit() }
     if ui.is_pressed(:escape, help: "keep playing") or ui.is_pressed(:char('n')) {
-      app.dialog = none
+      app.is_asking_to_quit = false
     }
 
     ui.key_help()
@@ -67,6 +67,9 @@ fn show_help(edit app: App) {
       if ui.is_pressed(key) { app.dialog = none }
     }
 
-    if ui.is_pressed(:char('q')) { quit_or_warn(edit app) }
+    if ui.is_pressed(:char('q')) {
+      app.dialog = none
+      quit_or_warn(edit app)
+    }
   })
 }

@@ -26,12 +26,17 @@ fn is_pressed(edit app: App, key: Key, mods: Mods = :plain) -> Bool {
 }
 
 pub fn handle(edit app: App) {
+  if app.is_asking_to_quit { return }
   remix_box.handle(edit app)
   handle_playback(edit app)
   handle_moves(edit app)
   handle_edits(edit app)
   if is_pressed(edit app, :char('n')) { app.dialog = :remix_box(Chooser {}) }
   if is_pressed(edit app, :char('?')) { app.dialog = :help }
+  handle_quit(edit app)
+}
+
+pub fn handle_quit(edit app: App) {
   if is_pressed(edit app, :char('q')) { dialogs.quit_or_warn(edit app) }
 }
 

@@ -12,16 +12,17 @@ pub const home = "\x1b[H"
 pub const escape = "\x1b"
 pub const end = "\x1b[F"
 
-pub data Player { app: App, session: ui.Session }
+pub data Player { app: App, session: ui.Session, size: (Int, Int) }
 
 pub fn Player.new(size: (Int, Int) = (80, 24)) -> Player {
-  Player { app: App.new(), session: ui.Session.new(size) }
+  Player { app: App.new(), session: ui.Session.new(size), size }
 }
 
 // Returns the text on the screen after these keys.
 pub fn Player.press(edit self, keys: Str) -> Text {
   @session.send_keys(keys, uses_alt: false)
-  frame = @session.render((edit provider) => with ui.View = edit provider { view.show(edit @app) })
+  frame =
+    @session.render((edit provider) => with ui.View = edit provider { view.show(edit @app, @size) })
   frame.text()
 }
 

@@ -598,3 +598,34 @@ test "nor if the edit was undone, the clock went back, or that copy never knew o
     expect listed(resume(), 3) == ["7"]
   })
 }
+
+test "on a small terminal, q and Ctrl-C end the program even from the box, and it saves"
+    with scenarios {
+  scenarios.run(main.main, autostart: false, () => {
+    process = start()
+    press(process, "\rwn5", "List number: 5_")
+    process.resize(60, 20)
+    press(process, "", "Enlarge to 80x24")
+    (key, exit_code) = each(("q", 0), ("\x03", 130))
+    process.type_text("\x1bu{key}")
+    expect process.wait_for_exit(5s) == exit_code
+    press(resume(), "1", "stick ^.......")
+  })
+}
+
+test "a key that's read before a resize has been drawn edits no hidden script" with scenarios {
+  scenarios.run(main.main, autostart: false, () => {
+    process = start()
+    (keys, shown) = each(("", "FRAME 00/08"), ("?", "Press Enter to play"), ("n", "List number"))
+    press(process, "\r", "FRAME 00/08")
+    press(process, keys, shown)
+    process.type_text("w")
+    process.resize(80, 23)
+    press(process, "", "Enlarge to 80x24")
+    if keys != "" { process.type_text("a") }
+    process.resize(80, 24)
+    press(process, "", shown)
+    process.type_text("\x03")
+    expect process.wait_for_exit(5s) == 130 and read_file("demo.json") is none
+  })
+}

@@ -23,18 +23,27 @@ const key_rows = [
 ]
 
 // This runs again after every key or timer, so the state only changes inside a handler.
-pub fn show(edit app: App) {
+// `size` is the terminal's own, since a key can arrive before the layout has heard of a resize.
+pub fn show(edit app: App, size: (Int, Int)) {
+  if size.0 < width or size.1 < height { return show_too_small(edit app) }
+
   keys.handle(edit app)
   ui.canvas((edit frame) => {
-    if frame.columns < width or frame.rows < height {
-      frame.put(0, 0, "Enlarge to {width}x{height},", look.strong)
-      frame.put(0, 1, "or press q to quit.", look.plain)
-    } else {
-      frame.put_frame((frame.columns - width) / 2, (frame.rows - height) / 2, screen(app))
-    }
+    frame.put_frame((size.0 - width) / 2, (size.1 - height) / 2, screen(app))
   })
 
   dialogs.show(edit app)
+}
+
+// She can't see what a key would do, so all she can do is quit. Playback and any dialog wait.
+fn show_too_small(edit app: App) {
+  keys.handle_quit(edit app)
+  ui.canvas((edit frame) => {
+    frame.put(0, 0, "Enlarge to {width}x{height},", look.strong)
+    frame.put(0, 1, "or press q to quit.", look.plain)
+  })
+
+  if app.is_asking_to_quit { dialogs.show_quit_warning(edit app) }
 }
 
 fn screen(app: App) -> Frame {

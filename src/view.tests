@@ -149,6 +149,7 @@ test "the key rows are shown whole, and they and the help name n" {
 }
 
 fn Player.resize(edit self, size: (Int, Int)) -> Text {
+  @size = size
   @session.resize(size)
   @press("")
 }
