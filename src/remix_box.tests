@@ -338,3 +338,14 @@ test "the box names x just when it lists something, and fits the screen at its f
   expect listed(shown).size == list_rows and shown.contains("Remix One Bad Apple")
   expect shown.contains("THE PERFECT ATTRACT MODE") and shown.contains("q quit")
 }
+
+test "the box counts her list, and doesn't call that what she has worked on" {
+  var player = Player.new()
+  _ = player.enter("3n2\r<n4\r<n7\r<3n4")
+  for (keys, count) in [("", "3 remixes"), ("x", "2 remixes"), (down + "x", "1 remix")] {
+    shown = player.press(keys)
+    expect shown.contains("Your list has {count} of this stage.")
+      and not shown.contains("worked on")
+    expect shown.contains("the next fair remix that isn't on your list.")
+  }
+}
