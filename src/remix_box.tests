@@ -349,3 +349,26 @@ test "the box counts her list, and doesn't call that what she has worked on" {
     expect shown.contains("the next fair remix that isn't on your list.")
   }
 }
+
+type Standing = untouched | on_list | taken_off
+
+test "what the box says of her list and of Enter is true, whichever remixes are on it" {
+  var player = Player.new(), on_list = List<Int>()
+  fair = [5, 9, 13, 14]
+  for list in fair[..3] {
+    standing = each(Standing.all)
+    if standing is not :untouched { _ = player.enter("n{list}\rw1") }
+    if standing is :taken_off { _ = player.press("n{list}x{escape}") }
+    if standing is :on_list { on_list.push(list) }
+  }
+
+  shown = player.press("n")
+  count = shown.cut_text("Your list has ").1?.words().first()?.to_int()
+  expect count == if on_list.is_empty() { none } else { some(on_list.size) }
+  expect listed(shown).size == on_list.size
+
+  expect shown.contains("the next fair remix that isn't on your list")
+  _ = player.enter("\r")
+  expect player.app.puzzle.remix is some(opened)
+    and fair.first_where(list => not on_list.has(list)) == opened
+}
