@@ -51,7 +51,7 @@ None.
 - The box holds a number of up to five digits, in which leading zeros don't count. Only digits, Backspace, Up, Down, `x`, Enter and Esc do anything there, apart from Ctrl-C and Ctrl-Z. A paste is ignored there too, even of a number.
 - If Enter is refused, the box stays open, with the reason and nothing typed.
 - Enter with nothing typed opens the next fair remix that isn't on her list, counting up from after the one on screen, or from 1 on an original stage. It doesn't go round after 99999.
-- She has worked on a remix if its script or its best script isn't all rests. Those that she hasn't taken off are her list, which the box counts and shows in order of number. Down picks the next above the number in the box and Up the next below, and both stop at the ends. With nothing typed, Down picks the first and Up the last.
+- She has worked on a remix if its script or its best script isn't all rests. Those that she hasn't taken off are her list, which the box counts, as in "Your list has 2 remixes of this stage.", and shows in order of number. Down picks the next above the number in the box and Up the next below, and both stop at the ends. With nothing typed, Down picks the first and Up the last.
 - The top row's stars count only the original stages. On a remix, its stage is the one that's highlighted there.
 - A remix is saved once she has worked on it, under its title, such as "Early Bird #7". With 1,000 in the file, the program starts within a second, and saving doesn't make typing lag.
 - An unfair remix that was put in the file by hand is listed and kept, and is refused if she opens it.

@@ -137,7 +137,7 @@ pub fn show(app: App, chooser: Chooser) {
 
       ui.text("""
         Type a number from 1 to {last_list} and press Enter, or just press Enter
-        for the next fair remix that you haven't worked on. Esc closes this.
+        for the next fair remix that isn't on your list. Esc closes this.
         """)
       show_listed(app, chooser.typed)
     })
@@ -153,7 +153,7 @@ fn show_listed(app: App, typed: chooser.Typed?) {
   first = (middle - list_rows / 2).clamp(0, max(lists.size - list_rows, 0))
   ui.column(() => {
     ui.label(
-      "You've worked on {lists.size.with_noun("remix", "remixes")} of this stage. ↑ and ↓ pick one.",
+      "Your list has {lists.size.with_noun("remix", "remixes")} of this stage. ↑ and ↓ pick one.",
       style: look.faint,
     )
     ui.label("x takes it off this list, until you next change its script.", style: look.faint)

@@ -169,7 +169,7 @@ test "with no file, q asks about a remix that she has worked on, and no other" {
   expect player.session.has_quit() == (keys == "")
 }
 
-test "Enter alone opens the next fair remix that she hasn't worked on" {
+test "Enter alone opens the next fair remix that isn't on her list" {
   var player = Player.new()
   opened = player.enter("n\r")
   expect opened.contains("One Bad Apple #5 ") and first_numbers(opened, 4) == "99 39 05 70"
