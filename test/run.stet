@@ -1,6 +1,7 @@
 // Types into the built program, PROGRAM, on a terminal of its own, and checks what it draws. It
 // perfects the first stage and the longest, and then starts again from the saved file. Then it
-// times the longest stage's remixes, with 1,000 of them in the file, and takes those off her list.
+// times the longest stage's remixes, with 1,000 of them in the file, takes those off her list, and
+// has them put back in a file that was removed.
 import exec
 import io
 import net
@@ -19,8 +20,9 @@ fn wait_for(terminal: net.Conn, edit screen: tui.Pane, text: Str) {
 }
 
 // Runs the program once. Each step has keys to type, and text that the screen must then show.
-// Returns how long it took to start, and then how long each step took.
-fn play(steps: [(Str, Str)]) -> List<Duration> {
+// Returns how long it took to start, then how long each step took, and then how long it took to
+// quit.
+fn play(steps: [(Str, Str)], loses_file: Bool = false) -> List<Duration> {
   program = settings.program("PROGRAM") else panic("PROGRAM isn't set")
   options = exec.Start {
     input: :terminal,
@@ -43,11 +45,14 @@ fn play(steps: [(Str, Str)]) -> List<Duration> {
     times.push(Clock.monotonic() - typed)
   }
 
+  if loses_file { io.remove("demo.json") }
+  quit_at = Clock.monotonic()
   terminal.add("q".bytes)
 
   // Read to the end, since it can't end while the terminal's buffer is full.
   while tasks.limit_waits(10s, () => terminal.next()) is not none {}
   if not exec.wait_for_end(child) is :exited(0) { panic("it didn't end cleanly") }
+  times.push(Clock.monotonic() - quit_at)
   times
 }
 
@@ -78,7 +83,7 @@ fn play_remixes() {
     steps.extend([("w", "FRAME 01/08"), ("\x7f", "FRAME 00/08")])
   }
 
-  for time in play(steps)[3..] { check_time("a key", time, 500ms) }
+  for time in play(steps)[3..=steps.size] { check_time("a key", time, 500ms) }
 }
 
 // This carries on from `play_remixes`, which leaves #7 to #1007 on her list.
@@ -91,6 +96,20 @@ fn take_remixes_off() {
   check_time("starting", play([("8n", "1 remix of"), ("7\r", "#7 ═")])[0], 1s)
 }
 
+// The order of the file's entries doesn't matter.
+fn sorted_lines(text: Str) -> List<Text> {
+  text.lines().map(line => Text(line.trim_suffix(","))).sorted()
+}
+
+// This carries on from `take_remixes_off`.
+fn put_file_back() {
+  before = io.read_text("demo.json")
+  check_time("putting the file back", play([], loses_file: true)[1], 5s)
+  if sorted_lines(io.read_text("demo.json")) != sorted_lines(before) {
+    panic("it didn't put everything back")
+  }
+}
+
 fn main() {
   _ = play([
     ("\r", "FRAME 00/08"),
@@ -100,4 +119,5 @@ fn main() {
   _ = play([("8", "your script 3900 flawless"), ("1", "your script 1000 flawless")])
   play_remixes()
   take_remixes_off()
+  put_file_back()
 }
