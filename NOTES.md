@@ -14,7 +14,7 @@ None.
 8. No script beats a remix's top target, and only a flawless one equals it.
 9. Nothing that I do on one remix changes the scripts, undo history or best score of another, or of an original stage.
 10. Taking a remix off my list leaves every other remix and every original stage as it was.
-11. A remix that I took off stays off until I change its script.
+11. A remix that I took off stays off until I change its script. The only limits are a restored backup, a later save and a lost file, as below.
 12. When I quit with a file, each stage and remix that I've worked on is in the file or is printed.
 13. While the file holds the edit that put a remix back, only a new `x` hides it.
 14. No key changes a script or my list while the screen is too small to show it.
@@ -34,12 +34,13 @@ None.
 - A caught fruit is shown in the basket. Its points are shown above that, unless they'd hide a bird or another fruit.
 - The undo history is kept for each stage and each remix, and isn't saved.
 - Scripts are saved only if the command line names a file, and the program reaches no other.
-- If two copies share a file, a stage or a remix keeps the script that was saved last, and the better of their best scripts.
+- If two copies share a file, a stage or a remix keeps the script that was saved last, even if its edit was made earlier, and the better of their best scripts. A copy that's stopped in the middle of a save may slow another's keys.
+- A restored backup counts as another copy's save. Its script for a stage or remix stands, and so does its record of whether a remix is off, unless she has changed that in this copy since its last save. A script that it overrules isn't lacking, so it isn't printed.
 - If the file is removed or replaced while the program runs, the next save puts back the work that it lacks: each stage and remix that isn't in it, any better best script, and any `x`. During play, nothing is written until a script changes or a remix is taken off her list.
 - Ending by `q`, Ctrl-C or a signal also puts back what the file lacks, with or without an edit. If it can't, that's a failed last save. If there's nothing to save or put back, nothing is written, and the state of the file doesn't affect the exit code.
 - A file that can't be read as progress is refused and never overwritten. A failed save is shown and tried again, even if its edit has been undone.
 - If the last save fails, the unsaved scripts are printed, with those of every stage and remix whose work the file lacks, opened or not. If the file is missing or unreadable, that's all her work. Each is printed once, in order of stage and number, and marked if it's off her list. The exit code is 1 unless a signal ended the program.
-- With no file, `q` asks before it loses a script or a best script, on a stage or a remix, but not about one that only undo could bring back. Ctrl-C doesn't ask.
+- With no file, `q` asks before it loses a script or a best script, on a stage or a remix, but not about one that only undo could bring back. Ctrl-C doesn't ask, and prints nothing.
 - Below 80 by 24, the screen says "Enlarge to 80x24", with no help page or box over it. Only `q`, the answers to its question, Ctrl-C, Ctrl-Z and Ctrl-L do anything, even if the box was open. Enlarging brings back what was there, including the help page or the box with its number, and playback goes on from where it was.
 
 ### Remixes
@@ -61,6 +62,6 @@ None.
 - The box names `x` whenever it lists something.
 - A remix that's off keeps its script, best script and undo history, because of rule 6. So it opens as she left it, it's still saved, and with no file `q` still asks about it.
 - Any change to its script puts it back, including one by undo, redo or `b`, and one that she then undoes. A key that leaves the script as it was doesn't.
-- With a file, it's still off after a restart. If the file is removed or replaced while the program runs, the next save takes it off there too, unless that file records that she has put it back, or holds an edit that was saved after the `x`.
+- With a file, it's still off after a restart. If the file is removed or replaced while the program runs, the next save takes it off there too, unless that file records that she has put it back, or holds an edit that was saved after the `x`. Only a copy that knew of the `x` restores it: the one that she pressed it in, or one that found it in the file when it started.
 - To tell which came last, the file has the time of each remix's last saved edit or `x`. Earlier versions of the program refuse a file that has one, and their own files still open.
-- If two copies share a file, a save only overrules the other's record of whether a remix is off if she has taken it off, or changed its script, in that copy since its last save. If she does one in each copy, the later save wins. Taking it off doesn't replace a script that the other copy saved, and the other's box shows the change after a restart.
+- If two copies share a file, a save only overrules the other's record of whether a remix is off if she has taken it off, or changed its script, in that copy since its last save. If she does one in each copy, the later save wins, even if its edit or `x` was made earlier. Taking it off doesn't replace a script that the other copy saved, and the other's box shows the change after a restart.

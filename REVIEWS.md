@@ -1,4 +1,5 @@
 # Reviews
+Both bugs below have since been fixed, and the owner has settled the questions. NOTES.md has the rules.
 
 ## 2027-01-06, at 51475ba
 One small bug was found, in the remix list. No score or target was wrong, and nothing panicked.
