@@ -62,6 +62,6 @@ None.
 - The box names `x` whenever it lists something.
 - A remix that's off keeps its script, best script and undo history, because of rule 6. So it opens as she left it, it's still saved, and with no file `q` still asks about it.
 - Any change to its script puts it back, including one by undo, redo or `b`, and one that she then undoes. A key that leaves the script as it was doesn't.
-- With a file, it's still off after a restart. If the file is removed or replaced while the program runs, the next save takes it off there too, unless that file records that she has put it back, or holds an edit that was saved after the `x`. Only a copy that knew of the `x` restores it: the one that she pressed it in, or one that found it in the file when it started.
+- With a file, it's still off after a restart. If the file is removed or replaced while the program runs, the next save takes it off there too, unless that file records that she has put it back, or that an edit was saved after the `x`. Only a copy that knew of the `x` restores it: the one that she pressed it in, or one that found it in the file when it started.
 - To tell which came last, the file has the time of each remix's last saved edit or `x`. Earlier versions of the program refuse a file that has one, and their own files still open.
 - If two copies share a file, a save only overrules the other's record of whether a remix is off if she has taken it off, or changed its script, in that copy since its last save. If she does one in each copy, the later save wins, even if its edit or `x` was made earlier. Taking it off doesn't replace a script that the other copy saved, and the other's box shows the change after a restart.

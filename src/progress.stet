@@ -84,7 +84,7 @@ pub fn load(path: Path) -> Work {
 // another copy of the program. A puzzle that's already there keeps its script unless it's one of
 // those that she has `edited`, and keeps its best script unless she has a better one. If the
 // file says whether a remix is off her list, that stands unless it's among the `list_changes`.
-// Returns her `changed_at`, with this save's time for those.
+// Returns her `changed_at`, in which the `list_changes` now have the time of this save.
 pub fn save(
   path: Path,
   take own: Work,
@@ -122,25 +122,22 @@ fn Work.last_change(self, puzzle: Puzzle) -> Moment { @changed_at.get(puzzle) el
 
 fn Progress.merge(edit self, own: Work, puzzle: Puzzle, is_edited: Bool, is_list_change: Bool) {
   (name, scripts) = (puzzle.name(), own.scripts[puzzle])
-  var is_own_change = is_list_change
   if edit @stages.get(name) is some(saved) {
     // She can't type during a save, so it only plays the scripts that differ.
     if saved != scripts { saved = merged(puzzle.layout(), saved, scripts, is_edited) }
   } else if scripts.has_work() {
     @stages[name] = scripts
-    is_own_change = true
   }
 
   if edit @off_list.get(name) is some(is_off) {
-    if is_list_change { is_off = own.off_list.has(puzzle) }
+    if not is_list_change { return }
+    is_off = own.off_list.has(puzzle)
   } else if @has_lost_x(own, puzzle) {
     @off_list[name] = true
-    is_own_change = true
   }
 
-  // The time goes with the edit or the x that it belongs to, even when that's put back.
-  if is_own_change and @stages.has(name) and own.changed_at.get(puzzle) is some(time) {
-    @changed_at[name] = time
+  if @stages.has(name) and own.last_change(puzzle) > @last_change(puzzle) {
+    @changed_at[name] = own.last_change(puzzle)
   }
 }
 

@@ -252,3 +252,21 @@ test "changing a remix that she hasn't worked on leaves no trace of it" {
   _ = save("demo.json", Work { scripts }, [], Set.of([remix]))
   expect not io.read_text("demo.json").contains("#")
 }
+
+test "once a copy that knows of a later edit has saved over a backup, an old x isn't restored" {
+  save_remix("<.......", "<.......", true)
+  backup = io.read("demo.json")
+  _ = save("demo.json", Work { ..load("demo.json"), off_list: Set.of([remix]) }, [], Set.of([
+    remix,
+  ]))
+  with_x = load("demo.json")
+  edited = Map.of_pairs([(remix, Scripts { current: "...>>>>>", best: "...>>>>>" })])
+  _ = save("demo.json", Work { scripts: edited }, [remix], Set.of([remix]))
+  with_edit = load("demo.json")
+
+  io.save("demo.json", backup)
+  for own in [with_edit, with_x] { _ = save("demo.json", own, []) }
+  loaded = load("demo.json")
+  expect loaded.scripts[remix] == Scripts { current: "<.......", best: "...>>>>>" }
+  expect loaded.off_list.is_empty()
+}
