@@ -444,12 +444,17 @@ pub fn resume(file: Str = "demo.json") -> HostProcess {
   process
 }
 
-// The lines with scripts that it printed once it had left the screen.
-pub fn printed(process: HostProcess) -> List<Text> {
+// The lines that it printed once it had left the screen.
+fn last_words(process: HostProcess) -> List<Text> {
   (_, some(output)) = process.terminal_output().cut_text("\x1b[?1049l") else panic("it's running")
   var pane = tui.Pane.new(200, 50, 0)
   _ = pane.push(output.bytes)
-  pane.frame(0).text().lines().filter(line => line.contains(": script ")).map(line => Text(line))
+  pane.frame(0).text().lines().filter(line => not line.is_blank()).map(line => Text(line))
+}
+
+// Those of them that have scripts.
+pub fn printed(process: HostProcess) -> List<Text> {
+  last_words(process).filter(line => line.contains(": script "))
 }
 
 const printed_apple = "One Bad Apple: script ^.......  best ^......."
@@ -627,5 +632,79 @@ test "a key that's read before a resize has been drawn edits no hidden script" w
     press(process, "", shown)
     process.type_text("\x03")
     expect process.wait_for_exit(5s) == 130 and read_file("demo.json") is none
+  })
+}
+
+test "a failed save is shown in place of the hint, even while she watches a recorded run"
+    with scenarios {
+  scenarios.run(main.main, autostart: false, () => {
+    process = start("no/demo.json")
+    process.type_text("\rw")
+    scenarios.wait(1s)
+    press(process, "t", "recording")
+    expect screen(process).lines()[21].trim() == `Not saved: "no/demo.json": no such file or folder`
+  })
+}
+
+test "scripts are printed in order of stage and number, and then the reason" with scenarios {
+  scenarios.run(main.main, autostart: false, () => {
+    process = start("no/demo.json")
+    press(process, "\r3n100\rwn7\ra3d", "stick >.")
+    take_off(process, 100)
+    process.type_text("1wq")
+    expect process.wait_for_exit(5s) == 1
+    expect last_words(process) == [
+      "One Bad Apple: script ^.......  best ^.......",
+      "Early Bird: script >...................  best >...................",
+      "Early Bird #7: script <...................  best ....................",
+      "Early Bird #100: script ^...................  best ....................  (off your list)",
+      "attract: can't save your scripts, so they're printed above: "
+        + `"no/demo.json": no such file or folder`,
+    ]
+  })
+}
+
+// The whole file, as the program writes it, if she has only worked on Early Bird #7.
+fn file_with_bird(current: Str, is_off: Bool, time: Str) -> Text {
+  """
+    \{
+      "stages": \{
+        "Early Bird #7": \{
+          "current": "{current}",
+          "best": "{perfect_early_bird_7}"
+        }
+      },
+      "off_list": \{
+        "Early Bird #7": {is_off}
+      },
+      "changed_at": \{
+        "Early Bird #7": "{time}"
+      }
+    }
+
+    """
+}
+
+test "an edit that puts a remix back is dated after its x, even one from the future"
+    with scenarios {
+  file = file_with_bird(perfect_early_bird_7, true, "2100-01-01T00:00:00Z")
+  scenarios.run(main.main, autostart: false, files: [("demo.json", file)], () => {
+    process = resume()
+    expect not screen(process).contains("Press Enter to play") and listed(process, 3).is_empty()
+    press(process, "n7\rw", "stick ^<<.")
+    quit(process)
+    expect read_file("demo.json")
+      == file_with_bird("^{perfect_early_bird_7[1..]}", false, "2100-01-01T00:00:00.001Z")
+  })
+}
+
+test "a file with a script of the wrong length is refused, with its stage's name" with scenarios {
+  file = `{"stages": {"One Bad Apple": {"current": "^", "best": "^"}}}`
+  scenarios.run(main.main, autostart: false, files: [("demo.json", file)], () => {
+    process = start()
+    expect process.wait_for_exit(5s) == 1 and read_file("demo.json") == file
+    expect process.terminal_output().trim()
+      == "attract: that file doesn't hold valid progress: "
+        + `a script doesn't fit the stage "One Bad Apple"`
   })
 }

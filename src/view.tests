@@ -58,6 +58,14 @@ test "a small terminal is asked to grow, and q still quits" {
   expect player.session.has_quit()
 }
 
+test "a larger terminal has the same screen, in its middle" {
+  var player = Player.new((100, 30))
+  blank_rows = List.filled(3, Text(" ".repeat(100)))
+  margin = " ".repeat(10)
+  middle = crop(screen_after("w"), (0, 0), (80, 24)).map(row => "{margin}{row}{margin}")
+  expect crop(player.press("w"), (0, 0), (100, 30)) == blank_rows + middle + blank_rows
+}
+
 test "a screen of any size can be drawn" (columns: u8, rows: u8) {
   var player = Player.new((Int(columns), Int(rows)))
   _ = player.press("8wad")
@@ -102,6 +110,38 @@ test "a perfect demo draws a full crowd, and an idle one nobody" {
   expect screen_after(end).lines()[12][..43].is_blank()
 }
 
+test "the crowd grows with the score, and cheers a golden catch and a flawless ending" {
+  (frame, person, count) = each(
+    (6, "(o)", 0),
+    (7, `\o/`, 2),
+    (8, "(o)", 2),
+    (12, `\o/`, 4),
+    (13, "(o)", 4),
+    (16, `\o/`, 9),
+  )
+  shown = screen_after("2^>>...^<<<<.<...{home}{right.repeat(frame)}")
+  expect crop(shown, (0, 12), (43, 1))[0].words().list().join(" ")
+    == List.filled(count, Text(person)).join(" ")
+}
+
+test "the status row answers Backspace, r and b, and the next key clears it" {
+  var player = Player.new()
+  expect player.press("\x7f").lines()[20].trim() == "No frame has been played yet."
+  expect player.press("r").lines()[20].trim() == "There's nothing to redo."
+  expect player.press("b").lines()[20].trim() == "This is your best script."
+  expect player.press(right).lines()[20].is_blank()
+}
+
+test "the hint gives way to the stars of the recorded run that she's watching" {
+  var player = Player.new()
+  for stars in ["★", "★★", "★★★"] {
+    expect player.press("t").lines()[21].trim()
+      == "This is the recorded run for {stars}. Esc returns to your script."
+  }
+
+  expect player.press("t").lines()[21].trim() == stages[0].hint
+}
+
 // The remix box takes every key itself, so the session can't list the ones that it uses.
 const box_keys: List<tui.Key> = [:enter, :escape, :char('0'), :char('5'), :backspace, :up, :down]
 
@@ -140,6 +180,22 @@ test "the whole help fits, and no key edits the script behind it" {
   expect shown.contains("THE PERFECT ATTRACT MODE") and shown.contains("q quit")
   expect shown.contains("Script this cabinet's demo") and shown.contains("Press Enter to play")
   expect player.press("\r").contains("FRAME 00/08") and player.app.dialog is none
+}
+
+test "Esc, Space and ? each close the help, and do nothing else" {
+  var player = Player.new()
+  player.app.dialog = :help
+  expect player.press("").contains("Press Enter to play")
+  _ = player.press(each(escape, " ", "?"))
+  shown = player.wait(1s)
+  expect shown.contains("FRAME 00/08") and shown == screen_after("")
+}
+
+test "q on the help page asks, and saying no leaves nothing open" {
+  var player = Player.new()
+  before = player.press("w")
+  expect player.press("?q").contains("Quit and lose your scripts?")
+  expect player.press("n") == before and not player.session.has_quit()
 }
 
 test "the key rows are shown whole, and they and the help name n" {
