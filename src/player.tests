@@ -12,6 +12,8 @@ pub const home = "\x1b[H"
 pub const escape = "\x1b"
 pub const end = "\x1b[F"
 
+pub const perfect_early_bird_7 = "<<<.<>>><<>>.<<>>>>>"
+
 pub data Player { app: App, session: ui.Session, size: (Int, Int) }
 
 pub fn Player.new(size: (Int, Int) = (80, 24)) -> Player {
@@ -24,6 +26,13 @@ pub fn Player.press(edit self, keys: Str) -> Text {
   frame =
     @session.render((edit provider) => with ui.View = edit provider { view.show(edit @app, @size) })
   frame.text()
+}
+
+// Types the keys, and returns the screen once any search has ended.
+pub fn Player.enter(edit self, keys: Str) -> Text {
+  var shown = @press(keys)
+  while shown.contains("working") { shown = @wait(100ms) }
+  shown
 }
 
 // This is much quicker than `press`, as it draws nothing.
@@ -44,6 +53,12 @@ pub fn Player.wait(edit self, time: Duration) -> Text {
   @press("")
 }
 
+pub fn Player.resize(edit self, size: (Int, Int)) -> Text {
+  @size = size
+  @session.resize(size)
+  @press("")
+}
+
 pub fn screen_after(keys: Str) -> Text {
   var player = Player.new()
   player.press(keys)
@@ -54,4 +69,13 @@ pub fn script_after(keys: Str) -> (Text, Int) {
   var player = Player.new()
   _ = player.press(keys)
   (player.app.shown().replay.letters(), player.app.shown().cursor)
+}
+
+// The rows of the remix box's list on this screen, without their padding.
+pub fn box_rows(shown: Str) -> List<Text> {
+  shown.lines().filter_map(line => {
+    (_, some(row)) = line.cut('#') else return none
+    [number, "best", score, ..] = row.words().list() else return none
+    some("#{number} best {score}")
+  })
 }

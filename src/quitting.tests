@@ -2,11 +2,12 @@
 // has a remix for each thing that she could have done, before and after that.
 import json { Json }
 import server/scenarios { HostProcess, read_file, write_file }
-import ./main
 import ./progress { Scripts }
 import ./puzzle { ListNumber }
 import ./remix
-import ./saving { printed, resume }
+import ./machine { on_machine, printed_scripts, resume }
+
+with scenarios
 
 type Start = untouched | listed | off_list
 type Visit = stay_away | look | hop
@@ -108,11 +109,11 @@ fn expect_kept(history: History, mishap: Mishap, file: SavedFile, lines: [Text])
   }
 }
 
-test "each remix that she has worked on ends up in the file, or is printed once" with scenarios {
+test "each remix that she has worked on ends up in the file, or is printed once" {
   set_time_limit(120s)
   (mishap, is_disk_full, ending) = (each(Mishap.all), each(false, true), each(Ending.all))
   histories = every_history(if each(false, true) { [:stay_away, :hop] } else { [:stay_away] })
-  scenarios.run(main.main, autostart: false, files: [("demo.json", file_with(histories))], () => {
+  on_machine(files: [("demo.json", file_with(histories))], () => {
     process = resume()
     for history in histories { visit(process, history.list, history.early) }
     scenarios.wait(2s)
@@ -123,7 +124,7 @@ test "each remix that she has worked on ends up in the file, or is printed once"
     ending.send(process)
 
     exit_code = process.wait_for_exit(5s)
-    lines = printed(process)
+    lines = printed_scripts(process)
     expect exit_code == exit_code_after(ending, not lines.is_empty())
     expect lines.is_empty() or is_disk_full or mishap is :emptied | :overwritten
     file = json.decode<SavedFile>(read_file("demo.json") else "") catch _ { SavedFile {} }

@@ -1,29 +1,13 @@
-import ./player { Player, down, end, escape, home, left, right, screen_after, up }
-import ./progress { Scripts }
-
-const perfect_early_bird_7 = "<<<.<>>><<>>.<<>>>>>"
-
-// Types the keys, and returns the screen once any search has ended.
-fn Player.enter(edit self, keys: Str) -> Text {
-  var shown = @press(keys)
-  while shown.contains("working") { shown = @wait(100ms) }
-  shown
+import ./player {
+  Player, box_rows, down, end, escape, home, left, perfect_early_bird_7, right, screen_after, up,
 }
+import ./progress { Scripts }
 
 // The first numbers in the list on the screen, before any frame has been played.
 fn first_numbers(shown: Str, count: Size) -> Text {
   shown.lines()[3..3 + count]
     .map(line => line.char_list()[46..48].map(cell => "{cell}").join(""))
     .join(" ")
-}
-
-// The rows of the box's list, without their padding.
-fn listed(shown: Str) -> List<Text> {
-  shown.lines().filter_map(line => {
-    (_, some(row)) = line.cut('#') else return none
-    [number, "best", score, ..] = row.words().list() else return none
-    some("#{number} best {score}")
-  })
 }
 
 test "a remix has its own list, targets, script and stars" {
@@ -41,7 +25,7 @@ test "a remix has its own list, targets, script and stars" {
   expect original.contains("stick .................... ") and not original.contains("#7")
   expect original.contains("☆ 800   ☆☆ 1600   ☆☆☆ 2200") and original.contains("nothing to undo")
 
-  expect listed(player.press("n")) == ["#7 best 1900"]
+  expect box_rows(player.press("n")) == ["#7 best 1900"]
   back = player.press("007\r")
   expect back.contains("Early Bird #7")
     and back.contains("FRAME 20/20")
@@ -200,9 +184,9 @@ test "a best script counts as work, but an edit that's undone without beating it
 test "the box lists this stage's remixes that she has worked on, in order, with their best scores" {
   var player = Player.new()
   _ = player.enter("3n100\rwn7\r{perfect_early_bird_7}{home}cn2\r1n5\r...>>>>>n9\r")
-  expect listed(player.press("n")) == ["#5 best 1000"]
-  expect listed(player.press("{escape}3n")) == ["#7 best 1900", "#100 best 0"]
-  expect listed(player.press("{escape}8n")).is_empty()
+  expect box_rows(player.press("n")) == ["#5 best 1000"]
+  expect box_rows(player.press("{escape}3n")) == ["#7 best 1900", "#100 best 0"]
+  expect box_rows(player.press("{escape}8n")).is_empty()
 }
 
 // A player whose file has these remixes of the first stage, each with a hop.
@@ -235,7 +219,7 @@ test "they reach every remix of a long list, which scrolls to show it" {
   for list in order {
     shown = player.press(key)
     expect shown.contains("List number: {list}_") and shown.contains("▸ #{list} ")
-    expect listed(shown).size == list_rows and shown.contains("120 remixes")
+    expect box_rows(shown).size == list_rows and shown.contains("120 remixes")
   }
 }
 
@@ -258,11 +242,11 @@ const all_three: List<Text> = ["#2 best 0", "#4 best 0", "#7 best 1900"]
 test "x takes the number in the box off her list, and Up and Down go on from there" {
   var player = player_with_three()
   before = player.press("")
-  expect listed(player.press("n")) == all_three
+  expect box_rows(player.press("n")) == all_three
 
   shown = player.press("{down}{down}x")
   expect shown.contains("List number: 4_") and shown.contains("#4 is off your list.")
-  expect shown.contains("2 remixes") and listed(shown) == ["#2 best 0", "#7 best 1900"]
+  expect shown.contains("2 remixes") and box_rows(shown) == ["#2 best 0", "#7 best 1900"]
   expect player.press(down).contains("List number: 7_")
   expect player.press(up).contains("List number: 2_")
   expect player.press(escape) == before and before.contains("stick .................... ")
@@ -275,20 +259,20 @@ test "x does nothing with nothing typed, and says so if the number isn't listed"
 
   number = each(9, 0)
   refused = player.press("{number}x")
-  expect refused.contains("#{number} isn't on your list.") and listed(refused) == all_three
+  expect refused.contains("#{number} isn't on your list.") and box_rows(refused) == all_three
 
   twice = player.press("\x7f2xx")
-  expect twice.contains("#2 isn't on your list.") and listed(twice) == all_three[1..]
+  expect twice.contains("#2 isn't on your list.") and box_rows(twice) == all_three[1..]
 }
 
 test "Enter alone can open a remix that's off her list, and looking at it doesn't put it back" {
   var player = Player.new()
   expect player.enter("3n1\r<3n\r").contains("Early Bird #2 ")
-  expect listed(player.press("n1x")).is_empty()
+  expect box_rows(player.press("n1x")).is_empty()
   _ = player.press(escape)
   expect player.enter("3n\r").contains("Early Bird #1 ")
   _ = player.press("{right}t{escape}")
-  expect listed(player.press("n")).is_empty()
+  expect box_rows(player.press("n")).is_empty()
 }
 
 test "the remix on screen stays there, and any change to its script puts it back" {
@@ -296,14 +280,14 @@ test "the remix on screen stays there, and any change to its script puts it back
   before = player.press("n4\r")
   expect player.press("n4x{escape}") == before and before.contains("Early Bird #4 ")
   keys = each("{home}w", "{home}wu", "{home}i", "\x7fw", "ur", "bw", "{home}xw", "{home}cw")
-  expect listed(player.press("{keys}n")) == all_three
+  expect box_rows(player.press("{keys}n")) == all_three
 }
 
 test "a key that leaves its script as it was doesn't put it back" {
   var player = player_with_three()
   _ = player.press("n4\rn4x{escape}")
   keys = each("{home}<", "s", "s\x7f", "x", "i", "c", "r", "{end}w", "tw", " ", "3w", "n7\r{home}w")
-  expect listed(player.press("{keys}n")) == ["#2 best 0", "#7 best 1900"]
+  expect box_rows(player.press("{keys}n")) == ["#2 best 0", "#7 best 1900"]
 }
 
 test "a remix that's off her list keeps its script, its best score and its history" {
@@ -312,14 +296,14 @@ test "a remix that's off her list keeps its script, its best score and its histo
   shown = player.press("n7\r")
   expect shown.contains("stick .................... ") and shown.contains("your best 1900")
   expect player.press("u").contains("your script 1900 flawless")
-  expect listed(player.press("n")) == all_three
+  expect box_rows(player.press("n")) == all_three
 }
 
 test "x leaves the same number on another stage's list" {
   var player = player_with_three()
   expect player.enter("4n2x").contains("#2 isn't on your list.")
-  expect listed(player.enter("\r>n2x")).is_empty()
-  expect listed(player.press("{escape}3n")) == all_three
+  expect box_rows(player.enter("\r>n2x")).is_empty()
+  expect box_rows(player.press("{escape}3n")) == all_three
 }
 
 test "with no file, q still asks about a remix that's off her list" {
@@ -335,7 +319,7 @@ test "the box names x just when it lists something, and fits the screen at its f
   player = player_with(List<ListNumber>.filled_by(20, index => index + 1))
   shown = player.enter(each("n9x", "n99999x", "n3\r"))
   expect shown.contains("x takes it off this list, until you next change its script.")
-  expect listed(shown).size == list_rows and shown.contains("Remix One Bad Apple")
+  expect box_rows(shown).size == list_rows and shown.contains("Remix One Bad Apple")
   expect shown.contains("THE PERFECT ATTRACT MODE") and shown.contains("q quit")
 }
 
@@ -365,7 +349,7 @@ test "what the box says of her list and of Enter is true, whichever remixes are 
   shown = player.press("n")
   count = shown.cut_text("Your list has ").1?.words().first()?.to_int()
   expect count == if on_list.is_empty() { none } else { some(on_list.size) }
-  expect listed(shown).size == on_list.size
+  expect box_rows(shown).size == on_list.size
 
   expect shown.contains("the next fair remix that isn't on your list")
   _ = player.enter("\r")

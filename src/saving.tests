@@ -1,31 +1,24 @@
 // These tests run the real main as processes on a simulated machine, with a file for the scripts.
-import extra/tui
-import server/scenarios { HostProcess, becomes_true, read_file, start_command, write_file }
-import ./main
+import server/scenarios { becomes_true, read_file, write_file }
+import ./machine {
+  back_up, numbers_in_box, on_machine, press, printed_lines, printed_scripts, quit, resume,
+  save_perfect_scripts, save_three_remixes, screen, start, take_off,
+}
+import ./player { perfect_early_bird_7 }
 
-fn screen(process: HostProcess) -> Text {
-  var pane = tui.Pane.new(80, 24, 0)
-  _ = pane.push(process.terminal_output().bytes)
-  pane.frame(0).text()
+with scenarios
+
+type Interruption = control_c | terminate | hang_up | closed_terminal
+
+// How many writes, syncs and other changes the disk has been asked for.
+fn disk_changes() -> Int {
+  var changes = 0
+  scenarios.main_host().edit_disk(disk => changes = disk.changes_tried)
+  changes
 }
 
-// Types the keys, and waits for the screen to show the text.
-fn press(process: HostProcess, keys: Str, expected: Str) {
-  process.type_text(keys)
-  expect becomes_true(2s, () => screen(process).contains(expected))
-}
-
-fn quit(process: HostProcess) {
-  process.type_text("q")
-  expect process.wait_for_exit(5s) == 0
-}
-
-fn start(arguments: Str = "demo.json") -> HostProcess {
-  start_command(arguments, has_terminal: true)
-}
-
-test "she carries on at her first unfinished stage" with scenarios {
-  scenarios.run(main.main, autostart: false, () => {
+test "she carries on at her first unfinished stage" {
+  on_machine(() => {
     first = start()
     press(first, "\rw2aa", "stick <<.")
     quit(first)
@@ -36,8 +29,8 @@ test "she carries on at her first unfinished stage" with scenarios {
   })
 }
 
-test "an edit is saved within a second, without quitting" with scenarios {
-  scenarios.run(main.main, autostart: false, () => {
+test "an edit is saved within a second, without quitting" {
+  on_machine(() => {
     first = start()
     first.type_text("\rw")
     expect becomes_true(1s, () => read_file("demo.json") is not none)
@@ -46,8 +39,8 @@ test "an edit is saved within a second, without quitting" with scenarios {
   })
 }
 
-test "two copies that share a file keep each other's stars" with scenarios {
-  scenarios.run(main.main, autostart: false, () => {
+test "two copies that share a file keep each other's stars" {
+  on_machine(() => {
     first = start()
     second = start()
     press(first, "\rw", "1★★★")
@@ -59,14 +52,14 @@ test "two copies that share a file keep each other's stars" with scenarios {
   })
 }
 
-test "a file that isn't ours is refused and left alone" with scenarios {
-  scenarios.run(main.main, autostart: false, files: [("demo.json", "my notes")], () => {
+test "a file that isn't ours is refused and left alone" {
+  on_machine(files: [("demo.json", "my notes")], () => {
     expect start().wait_for_exit(5s) == 1 and read_file("demo.json") == "my notes"
   })
 }
 
-test "a save that fails is shown, and tried until it works" with scenarios {
-  scenarios.run(main.main, autostart: false, () => {
+test "a save that fails is shown, and tried until it works" {
+  on_machine(() => {
     process = start()
     press(process, "\r", "FRAME 00/08")
     write_file("demo.json", "my notes")
@@ -77,8 +70,8 @@ test "a save that fails is shown, and tried until it works" with scenarios {
   })
 }
 
-test "if she removes a damaged file, every stage is saved in the new one" with scenarios {
-  scenarios.run(main.main, autostart: false, () => {
+test "if she removes a damaged file, every stage is saved in the new one" {
+  on_machine(() => {
     first = start()
     press(first, "\rw", "1★★★")
     expect becomes_true(1s, () => read_file("demo.json") is not none)
@@ -93,8 +86,8 @@ test "if she removes a damaged file, every stage is saved in the new one" with s
   })
 }
 
-test "an edit that's undone after its save failed doesn't stay in the file" with scenarios {
-  scenarios.run(main.main, autostart: false, () => {
+test "an edit that's undone after its save failed doesn't stay in the file" {
+  on_machine(() => {
     first = start()
     press(first, "\raaa", "stick <<<.")
     expect becomes_true(1s, () => read_file("demo.json") is not none)
@@ -110,8 +103,8 @@ test "an edit that's undone after its save failed doesn't stay in the file" with
   })
 }
 
-test "scripts that can't be saved at the end are printed" with scenarios {
-  scenarios.run(main.main, autostart: false, () => {
+test "scripts that can't be saved at the end are printed" {
+  on_machine(() => {
     process = start("no-such-folder/demo.json")
     process.type_text("\rwaq")
     expect process.wait_for_exit(5s) == 1
@@ -119,10 +112,8 @@ test "scripts that can't be saved at the end are printed" with scenarios {
   })
 }
 
-type Interruption = control_c | terminate | hang_up | closed_terminal
-
-test "her last edit is saved however the program is interrupted" with scenarios {
-  scenarios.run(main.main, autostart: false, () => {
+test "her last edit is saved however the program is interrupted" {
+  on_machine(() => {
     first = start()
     press(first, "\rwa", "stick ^<.")
     expect read_file("demo.json") is none  // The timer hasn't saved it yet.
@@ -143,8 +134,8 @@ test "her last edit is saved however the program is interrupted" with scenarios 
   })
 }
 
-test "two copies that save one stage at once keep the better best script" with scenarios {
-  scenarios.run(main.main, autostart: false, () => {
+test "two copies that save one stage at once keep the better best script" {
+  on_machine(() => {
     copies = [start(), start()]
     winner = each(0, 1)
     press(copies[winner], "\rwa", "your best 1000")
@@ -155,8 +146,8 @@ test "two copies that save one stage at once keep the better best script" with s
   })
 }
 
-test "a best script is saved even if she undoes it at once" with scenarios {
-  scenarios.run(main.main, autostart: false, () => {
+test "a best script is saved even if she undoes it at once" {
+  on_machine(() => {
     first = start()
     press(first, "\rwu", "your best 1000")
     quit(first)
@@ -164,10 +155,8 @@ test "a best script is saved even if she undoes it at once" with scenarios {
   })
 }
 
-const perfect_early_bird_7 = "<<<.<>>><<>>.<<>>>>>"
-
-test "a remix that she worked on is saved, and one that she only looked at isn't" with scenarios {
-  scenarios.run(main.main, autostart: false, () => {
+test "a remix that she worked on is saved, and one that she only looked at isn't" {
+  on_machine(() => {
     first = start()
     press(first, "\r3n7\r", "Early Bird #7 ═")
     press(first, "{perfect_early_bird_7}n2\r", "Early Bird #2 ═")
@@ -184,9 +173,8 @@ test "a remix that she worked on is saved, and one that she only looked at isn't
   })
 }
 
-test "two copies keep each other's remixes, the last script and the better best one"
-    with scenarios {
-  scenarios.run(main.main, autostart: false, () => {
+test "two copies keep each other's remixes, the last script and the better best one" {
+  on_machine(() => {
     first = start()
     second = start()
     press(second, "\r", "FRAME 00/08")
@@ -202,9 +190,9 @@ test "two copies keep each other's remixes, the last script and the better best 
   })
 }
 
-test "looking at a remix doesn't undo another copy's edit of it" with scenarios {
+test "looking at a remix doesn't undo another copy's edit of it" {
   file = `{"stages": {"One Bad Apple #5": {"current": "...>>>>>", "best": "........"}}}`
-  scenarios.run(main.main, autostart: false, files: [("demo.json", file)], () => {
+  on_machine(files: [("demo.json", file)], () => {
     first = start()
     second = start()
     press(second, "", "FRAME 00/08")
@@ -217,9 +205,9 @@ test "looking at a remix doesn't undo another copy's edit of it" with scenarios 
   })
 }
 
-test "a removed file gets back the remixes that she hasn't opened since the start" with scenarios {
+test "a removed file gets back the remixes that she hasn't opened since the start" {
   file = `{"stages": {"One Bad Apple #5": {"current": "<.......", "best": "...>>>>>"}}}`
-  scenarios.run(main.main, autostart: false, files: [("demo.json", file)], () => {
+  on_machine(files: [("demo.json", file)], () => {
     first = start()
     press(first, "", "FRAME 00/08")
     scenarios.remove_file("demo.json")
@@ -232,23 +220,23 @@ test "a removed file gets back the remixes that she hasn't opened since the star
   })
 }
 
-test "an edit is saved while the box is open" with scenarios {
-  scenarios.run(main.main, autostart: false, () => {
+test "an edit is saved while the box is open" {
+  on_machine(() => {
     start().type_text("\rn5\rwn")
     expect becomes_true(1s, () => read_file("demo.json") is some(saved) and saved.contains("#5"))
   })
 }
 
-test "Ctrl-C works in the box, and during a search" with scenarios {
-  scenarios.run(main.main, autostart: false, () => {
+test "Ctrl-C works in the box, and during a search" {
+  on_machine(() => {
     process = start()
     process.type_text("\rwn{each("", "\r")}\x03")
     expect process.wait_for_exit(5s) == 130 and read_file("demo.json") is not none
   })
 }
 
-test "a remix's scripts are printed if they can't be saved" with scenarios {
-  scenarios.run(main.main, autostart: false, () => {
+test "a remix's scripts are printed if they can't be saved" {
+  on_machine(() => {
     process = start("no-such-folder/demo.json")
     process.type_text("\rn5\r...>>>>>n9\rq")
     expect process.wait_for_exit(5s) == 1
@@ -257,38 +245,8 @@ test "a remix's scripts are printed if they can't be saved" with scenarios {
   })
 }
 
-// Leaves three remixes of the third stage in the file.
-fn save_three() {
-  process = start()
-  press(process, "\r3n2\r<n4\r<n7\r{perfect_early_bird_7}", "your script 1900")
-  quit(process)
-}
-
-// Opens a stage's box, reads the numbers that it lists, and closes it.
-fn listed(process: HostProcess, stage: Int) -> List<Text> {
-  press(process, "{stage}n", "List number")
-  rows = screen(process).lines().filter_map(line => {
-    (_, some(row)) = line.cut('#') else return none
-    [number, "best", ..] = row.words().list() else return none
-    some(Text(number))
-  })
-
-  close_box(process)
-  rows
-}
-
-fn close_box(process: HostProcess) {
-  process.type_text("\x1b")
-  expect becomes_true(2s, () => not screen(process).contains("List number"))
-}
-
-fn take_off(process: HostProcess, list: Int) {
-  press(process, "3n{list}x", "#{list} is off your list.")
-  close_box(process)
-}
-
-test "a remix is still off after a restart, and the others are as they were" with scenarios {
-  scenarios.run(main.main, autostart: false, () => {
+test "a remix is still off after a restart, and the others are as they were" {
+  on_machine(() => {
     first = start()
     press(first, "\r3n2\r<n4\r<n7\r{perfect_early_bird_7}4n2\r>", "stick >.")
     scenarios.wait(each(0s, 1s))
@@ -296,35 +254,35 @@ test "a remix is still off after a restart, and the others are as they were" wit
     quit(first)
 
     second = start()
-    expect listed(second, 3) == ["4", "7"] and listed(second, 4) == ["2"]
+    expect numbers_in_box(second, 3) == ["4", "7"] and numbers_in_box(second, 4) == ["2"]
     press(second, "n2\r", "stick >.")
     press(second, "3n7\r", "your script 1900")
     press(second, "n2\r", "stick <...")
     quit(second)
 
     third = start()
-    expect listed(third, 3) == ["4", "7"]
+    expect numbers_in_box(third, 3) == ["4", "7"]
     press(third, "n2\rw", "stick ^.")
     quit(third)
-    expect listed(start(), 3) == ["2", "4", "7"]
+    expect numbers_in_box(start(), 3) == ["2", "4", "7"]
   })
 }
 
-test "taking a remix off is saved within a second, with the box still open" with scenarios {
-  scenarios.run(main.main, autostart: false, () => {
-    save_three()
+test "taking a remix off is saved within a second, with the box still open" {
+  on_machine(() => {
+    save_three_remixes()
     first = start()
     press(first, "3n2x", "#2 is off your list.")
     scenarios.wait(1s)
     first.signal(:kill)
-    expect listed(start(), 3) == ["4", "7"]
+    expect numbers_in_box(start(), 3) == ["4", "7"]
   })
 }
 
-test "a remix stays off if the file is removed, or replaced by an older one" with scenarios {
-  scenarios.run(main.main, autostart: false, () => {
-    save_three()
-    older = read_file("demo.json") else panic("it wasn't saved")
+test "a remix stays off if the file is removed, or replaced by an older one" {
+  on_machine(() => {
+    save_three_remixes()
+    older = back_up()
     first = start()
     take_off(first, 2)
     scenarios.wait(1s)
@@ -338,14 +296,14 @@ test "a remix stays off if the file is removed, or replaced by an older one" wit
     quit(first)
 
     second = start()
-    expect listed(second, 3) == ["4", "7"]
+    expect numbers_in_box(second, 3) == ["4", "7"]
     press(second, "n2\r", "stick <...")
   })
 }
 
-test "a remix that she took off is printed if that can't be saved" with scenarios {
-  scenarios.run(main.main, autostart: false, () => {
-    save_three()
+test "a remix that she took off is printed if that can't be saved" {
+  on_machine(() => {
+    save_three_remixes()
     process = start()
     press(process, "", "FRAME 00/08")
     write_file("demo.json", "my notes")
@@ -358,17 +316,10 @@ test "a remix that she took off is printed if that can't be saved" with scenario
   })
 }
 
-// Starts two copies on a file that has the three remixes.
-fn start_two() -> (HostProcess, HostProcess) {
-  save_three()
-  (first, second) = (start(), start())
-  for process in [first, second] { press(process, "", "FRAME 00/08") }
-  (first, second)
-}
-
-test "another copy doesn't put a remix back by saving" with scenarios {
-  scenarios.run(main.main, autostart: false, () => {
-    (first, second) = start_two()
+test "another copy doesn't put a remix back by saving" {
+  on_machine(() => {
+    save_three_remixes()
+    (first, second) = (resume(), resume())
 
     // It may have opened that remix, or edited and saved it, before it's taken off.
     second.type_text(each("", "3n2\r", "3n2\rw"))
@@ -379,15 +330,15 @@ test "another copy doesn't put a remix back by saving" with scenarios {
     quit(second)
 
     third = start()
-    expect listed(third, 3) == ["4", "7"]
+    expect numbers_in_box(third, 3) == ["4", "7"]
     press(third, "1", "your best 1000")
   })
 }
 
-test "a change to its script in another copy puts it back, and the first leaves it on"
-    with scenarios {
-  scenarios.run(main.main, autostart: false, () => {
-    (first, second) = start_two()
+test "a change to its script in another copy puts it back, and the first leaves it on" {
+  on_machine(() => {
+    save_three_remixes()
+    (first, second) = (resume(), resume())
     take_off(first, 7)
     scenarios.wait(1s)
     (keys, script) = each(("w", "^<<."), ("wu", "<<<."))
@@ -397,15 +348,15 @@ test "a change to its script in another copy puts it back, and the first leaves 
     quit(first)
 
     third = start()
-    expect listed(third, 3) == ["2", "4", "7"]
+    expect numbers_in_box(third, 3) == ["2", "4", "7"]
     press(third, "n7\r", "stick {script}")
   })
 }
 
-test "taking a remix off keeps the script that another copy saved, even on a second try"
-    with scenarios {
-  scenarios.run(main.main, autostart: false, () => {
-    (first, second) = start_two()
+test "taking a remix off keeps the script that another copy saved, even on a second try" {
+  on_machine(() => {
+    save_three_remixes()
+    (first, second) = (resume(), resume())
     press(second, "3n2\r{perfect_early_bird_7}", "FRAME 20/20")
     quit(second)
     if each(true, false) { scenarios.set_disk_fault(:error_after(0)) }
@@ -415,56 +366,29 @@ test "taking a remix off keeps the script that another copy saved, even on a sec
     quit(first)
 
     third = start()
-    expect listed(third, 3) == ["4", "7"]
+    expect numbers_in_box(third, 3) == ["4", "7"]
     press(third, "n2\r", "stick {perfect_early_bird_7}")
   })
 }
 
-test "two copies that save at once keep both of their remixes off" with scenarios {
-  scenarios.run(main.main, autostart: false, () => {
-    (first, second) = start_two()
+test "two copies that save at once keep both of their remixes off" {
+  on_machine(() => {
+    save_three_remixes()
+    (first, second) = (resume(), resume())
     first.type_text("3n2x\x03")
     second.type_text("3n7x\x03")
     expect first.wait_for_exit(5s) == 130 and second.wait_for_exit(5s) == 130
-    expect listed(start(), 3) == ["4"]
+    expect numbers_in_box(start(), 3) == ["4"]
   })
-}
-
-// Leaves perfect scripts for One Bad Apple and Early Bird #7 in the file.
-fn save_two(file: Str = "demo.json") {
-  process = start(file)
-  press(process, "\rw3n7\r{perfect_early_bird_7}", "your script 1900")
-  quit(process)
-}
-
-// Starts a copy, and waits until it has read the file.
-pub fn resume(file: Str = "demo.json") -> HostProcess {
-  process = start(file)
-  press(process, "", "THE PERFECT ATTRACT MODE")
-  process
-}
-
-// The lines that it printed once it had left the screen.
-fn last_words(process: HostProcess) -> List<Text> {
-  (_, some(output)) = process.terminal_output().cut_text("\x1b[?1049l") else panic("it's running")
-  var pane = tui.Pane.new(200, 50, 0)
-  _ = pane.push(output.bytes)
-  pane.frame(0).text().lines().filter(line => not line.is_blank()).map(line => Text(line))
-}
-
-// Those of them that have scripts.
-pub fn printed(process: HostProcess) -> List<Text> {
-  last_words(process).filter(line => line.contains(": script "))
 }
 
 const printed_apple = "One Bad Apple: script ^.......  best ^......."
 const printed_bird = "Early Bird #7: script {perfect_early_bird_7}  best {perfect_early_bird_7}"
 
-test "all her work is printed if the file is emptied or overwritten, or its folder is removed"
-    with scenarios {
+test "all her work is printed if the file is emptied or overwritten, or its folder is removed" {
   file = "games/demo.json"
-  scenarios.run(main.main, autostart: false, files: [(file, `{}`)], () => {
-    save_two(file)
+  on_machine(files: [(file, `{}`)], () => {
+    save_perfect_scripts(file)
     process = resume(file)
     contents: Str? = each(some(""), some("hello"), none)
     if contents is some(text) {
@@ -477,14 +401,14 @@ test "all her work is printed if the file is emptied or overwritten, or its fold
     process.type_text("4aq")
     expect process.wait_for_exit(5s) == 1 and read_file(file) == contents
     windfall = "<".pad_end(22, '.')
-    expect printed(process)
+    expect printed_scripts(process)
       == [printed_apple, printed_bird, "Windfall: script {windfall}  best {windfall}"]
   })
 }
 
-test "quitting with no edit prints all her work if the file is overwritten" with scenarios {
-  scenarios.run(main.main, autostart: false, () => {
-    save_two()
+test "quitting with no edit prints all her work if the file is overwritten" {
+  on_machine(() => {
+    save_perfect_scripts()
     first = resume()
     take_off(first, 7)
     quit(first)
@@ -493,18 +417,18 @@ test "quitting with no edit prints all her work if the file is overwritten" with
     write_file("demo.json", "hello")
     second.type_text("q")
     expect second.wait_for_exit(5s) == 1 and read_file("demo.json") == "hello"
-    expect printed(second) == [printed_apple, "{printed_bird}  (off your list)"]
+    expect printed_scripts(second) == [printed_apple, "{printed_bird}  (off your list)"]
   })
 }
 
-test "ending with no edit puts back a file that was removed" with scenarios {
-  scenarios.run(main.main, autostart: false, () => {
-    save_two()
+test "ending with no edit puts back a file that was removed" {
+  on_machine(() => {
+    save_perfect_scripts()
     first = resume()
     scenarios.remove_file("demo.json")
     (keys, exit_code) = each(("q", 0), ("\x03", 130), ("", 143))
     if keys == "" { first.signal(:term) } else { first.type_text(keys) }
-    expect first.wait_for_exit(5s) == exit_code and printed(first).is_empty()
+    expect first.wait_for_exit(5s) == exit_code and printed_scripts(first).is_empty()
 
     second = resume()
     press(second, "1", "your best 1000")
@@ -512,16 +436,8 @@ test "ending with no edit puts back a file that was removed" with scenarios {
   })
 }
 
-// How many writes, syncs and other changes the disk has been asked for.
-fn disk_changes() -> Int {
-  var changes = 0
-  scenarios.main_host().edit_disk(disk => changes = disk.changes_tried)
-  changes
-}
-
-test "with no work, quitting writes nothing, and doesn't mind what became of the file"
-    with scenarios {
-  scenarios.run(main.main, autostart: false, () => {
+test "with no work, quitting writes nothing, and doesn't mind what became of the file" {
+  on_machine(() => {
     file = each("demo.json", "no-such-folder/demo.json")
     process = resume(file)
     contents: Str? = if file == "demo.json" { each(none, some("hello")) } else { none }
@@ -533,9 +449,9 @@ test "with no work, quitting writes nothing, and doesn't mind what became of the
   })
 }
 
-test "if the file lacks nothing, quitting writes nothing" with scenarios {
-  scenarios.run(main.main, autostart: false, () => {
-    save_two()
+test "if the file lacks nothing, quitting writes nothing" {
+  on_machine(() => {
+    save_perfect_scripts()
     by_hand = `{"stages": {"One Bad Apple": {"current": "^.......", "best": "........"}}}`
     if each(false, true) { write_file("demo.json", by_hand) }
     (contents, before) = (read_file("demo.json"), disk_changes())
@@ -544,23 +460,24 @@ test "if the file lacks nothing, quitting writes nothing" with scenarios {
   })
 }
 
-test "work that's put back is printed too, if it can't be synced" with scenarios {
-  scenarios.run(main.main, autostart: false, () => {
-    save_two()
+test "work that's put back is printed too, if it can't be synced" {
+  on_machine(() => {
+    save_perfect_scripts()
     process = resume()
     scenarios.remove_file("demo.json")
     scenarios.set_disk_fault(:error_after(each(0, 1)))
     process.type_text("q")
-    expect process.wait_for_exit(5s) == 1 and printed(process) == [printed_apple, printed_bird]
+    expect process.wait_for_exit(5s) == 1
+      and printed_scripts(process) == [printed_apple, printed_bird]
   })
 }
 
-test "another copy doesn't hide a remix that she put back after the file was lost" with scenarios {
-  scenarios.run(main.main, autostart: false, () => {
+test "another copy doesn't hide a remix that she put back after the file was lost" {
+  on_machine(() => {
     first = start()
     press(first, "\r3n7\r<", "stick <.")
     scenarios.wait(1s)
-    backup = read_file("demo.json") else panic("it wasn't saved")
+    backup = back_up()
     take_off(first, 7)
     quit(first)
 
@@ -583,11 +500,10 @@ test "another copy doesn't hide a remix that she put back after the file was los
   })
 }
 
-test "nor if the edit was undone, the clock went back, or that copy never knew of the x"
-    with scenarios {
-  scenarios.run(main.main, autostart: false, () => {
-    save_two()
-    backup = read_file("demo.json") else panic("it wasn't saved")
+test "nor if the edit was undone, the clock went back, or that copy never knew of the x" {
+  on_machine(() => {
+    save_perfect_scripts()
+    backup = back_up()
     unaware = resume()
     first = resume()
     take_off(first, 7)
@@ -600,13 +516,12 @@ test "nor if the edit was undone, the clock went back, or that copy never knew o
     press(editing, "3n7\r{each("w", "wu")}1", "One Bad Apple ═")
     quit(editing)
     quit(first)
-    expect listed(resume(), 3) == ["7"]
+    expect numbers_in_box(resume(), 3) == ["7"]
   })
 }
 
-test "on a small terminal, q and Ctrl-C end the program even from the box, and it saves"
-    with scenarios {
-  scenarios.run(main.main, autostart: false, () => {
+test "on a small terminal, q and Ctrl-C end the program even from the box, and it saves" {
+  on_machine(() => {
     process = start()
     press(process, "\rwn5", "List number: 5_")
     process.resize(60, 20)
@@ -618,8 +533,8 @@ test "on a small terminal, q and Ctrl-C end the program even from the box, and i
   })
 }
 
-test "a key that's read before a resize has been drawn edits no hidden script" with scenarios {
-  scenarios.run(main.main, autostart: false, () => {
+test "a key that's read before a resize has been drawn edits no hidden script" {
+  on_machine(() => {
     process = start()
     (keys, shown) = each(("", "FRAME 00/08"), ("?", "Press Enter to play"), ("n", "List number"))
     press(process, "\r", "FRAME 00/08")
@@ -635,9 +550,8 @@ test "a key that's read before a resize has been drawn edits no hidden script" w
   })
 }
 
-test "a failed save is shown in place of the hint, even while she watches a recorded run"
-    with scenarios {
-  scenarios.run(main.main, autostart: false, () => {
+test "a failed save is shown in place of the hint, even while she watches a recorded run" {
+  on_machine(() => {
     process = start("no/demo.json")
     process.type_text("\rw")
     scenarios.wait(1s)
@@ -646,14 +560,14 @@ test "a failed save is shown in place of the hint, even while she watches a reco
   })
 }
 
-test "scripts are printed in order of stage and number, and then the reason" with scenarios {
-  scenarios.run(main.main, autostart: false, () => {
+test "scripts are printed in order of stage and number, and then the reason" {
+  on_machine(() => {
     process = start("no/demo.json")
     press(process, "\r3n100\rwn7\ra3d", "stick >.")
     take_off(process, 100)
     process.type_text("1wq")
     expect process.wait_for_exit(5s) == 1
-    expect last_words(process) == [
+    expect printed_lines(process) == [
       "One Bad Apple: script ^.......  best ^.......",
       "Early Bird: script >...................  best >...................",
       "Early Bird #7: script <...................  best ....................",
@@ -685,12 +599,12 @@ fn file_with_bird(current: Str, is_off: Bool, time: Str) -> Text {
     """
 }
 
-test "an edit that puts a remix back is dated after its x, even one from the future"
-    with scenarios {
+test "an edit that puts a remix back is dated after its x, even one from the future" {
   file = file_with_bird(perfect_early_bird_7, true, "2100-01-01T00:00:00Z")
-  scenarios.run(main.main, autostart: false, files: [("demo.json", file)], () => {
+  on_machine(files: [("demo.json", file)], () => {
     process = resume()
-    expect not screen(process).contains("Press Enter to play") and listed(process, 3).is_empty()
+    expect not screen(process).contains("Press Enter to play")
+      and numbers_in_box(process, 3).is_empty()
     press(process, "n7\rw", "stick ^<<.")
     quit(process)
     expect read_file("demo.json")
@@ -698,9 +612,9 @@ test "an edit that puts a remix back is dated after its x, even one from the fut
   })
 }
 
-test "a file with a script of the wrong length is refused, with its stage's name" with scenarios {
+test "a file with a script of the wrong length is refused, with its stage's name" {
   file = `{"stages": {"One Bad Apple": {"current": "^", "best": "^"}}}`
-  scenarios.run(main.main, autostart: false, files: [("demo.json", file)], () => {
+  on_machine(files: [("demo.json", file)], () => {
     process = start()
     expect process.wait_for_exit(5s) == 1 and read_file("demo.json") == file
     expect process.terminal_output().trim()

@@ -204,12 +204,6 @@ test "the key rows are shown whole, and they and the help name n" {
   expect screen_after("?").contains("n          remix this stage")
 }
 
-fn Player.resize(edit self, size: (Int, Int)) -> Text {
-  @size = size
-  @session.resize(size)
-  @press("")
-}
-
 test "on a small terminal, nothing covers the message, and no key edits a script" {
   var player = Player.new((60, 20))
   player.app.dialog = :help
