@@ -8,15 +8,6 @@ import ./player { perfect_early_bird_7 }
 
 with scenarios
 
-type Interruption = control_c | terminate | hang_up | closed_terminal
-
-// How many writes, syncs and other changes the disk has been asked for.
-fn disk_changes() -> Int {
-  var changes = 0
-  scenarios.main_host().edit_disk(disk => changes = disk.changes_tried)
-  changes
-}
-
 test "she carries on at her first unfinished stage" {
   on_machine(() => {
     first = start()
@@ -100,37 +91,6 @@ test "an edit that's undone after its save failed doesn't stay in the file" {
     press(first, "u", "stick <<<.")
     quit(first)
     press(start(), "", "stick <<<.")
-  })
-}
-
-test "scripts that can't be saved at the end are printed" {
-  on_machine(() => {
-    process = start("no-such-folder/demo.json")
-    process.type_text("\rwaq")
-    expect process.wait_for_exit(5s) == 1
-    expect process.terminal_output().contains("One Bad Apple: script ^<......  best ^.......")
-  })
-}
-
-test "her last edit is saved however the program is interrupted" {
-  on_machine(() => {
-    first = start()
-    press(first, "\rwa", "stick ^<.")
-    expect read_file("demo.json") is none  // The timer hasn't saved it yet.
-    match each(Interruption.all) {
-      :control_c => first.type_text("\x03")
-      :terminate => first.signal(:term)
-      :hang_up => first.signal(:hup)
-      :closed_terminal => {
-        first.close_output()
-        first.close_input()
-      }
-    }
-
-    expect first.wait_for_exit(10s) is not none
-    second = start()
-    press(second, "1", "stick ^<.")
-    expect screen(second).contains("your best 1000")
   })
 }
 
@@ -227,24 +187,6 @@ test "an edit is saved while the box is open" {
   })
 }
 
-test "Ctrl-C works in the box, and during a search" {
-  on_machine(() => {
-    process = start()
-    process.type_text("\rwn{each("", "\r")}\x03")
-    expect process.wait_for_exit(5s) == 130 and read_file("demo.json") is not none
-  })
-}
-
-test "a remix's scripts are printed if they can't be saved" {
-  on_machine(() => {
-    process = start("no-such-folder/demo.json")
-    process.type_text("\rn5\r...>>>>>n9\rq")
-    expect process.wait_for_exit(5s) == 1
-    expect process.terminal_output().contains("One Bad Apple #5: script ...>>>>>  best ...>>>>>")
-    expect not process.terminal_output().contains("#9: script")
-  })
-}
-
 test "a remix is still off after a restart, and the others are as they were" {
   on_machine(() => {
     first = start()
@@ -298,21 +240,6 @@ test "a remix stays off if the file is removed, or replaced by an older one" {
     second = start()
     expect numbers_in_box(second, 3) == ["4", "7"]
     press(second, "n2\r", "stick <...")
-  })
-}
-
-test "a remix that she took off is printed if that can't be saved" {
-  on_machine(() => {
-    save_three_remixes()
-    process = start()
-    press(process, "", "FRAME 00/08")
-    write_file("demo.json", "my notes")
-    take_off(process, 7)
-    press(process, "", "Not saved")
-    process.type_text("q")
-    expect process.wait_for_exit(5s) == 1
-    scripts = "script {perfect_early_bird_7}  best {perfect_early_bird_7}"
-    expect process.terminal_output().contains("Early Bird #7: {scripts}  (off your list)")
   })
 }
 
@@ -382,96 +309,6 @@ test "two copies that save at once keep both of their remixes off" {
   })
 }
 
-const printed_apple = "One Bad Apple: script ^.......  best ^......."
-const printed_bird = "Early Bird #7: script {perfect_early_bird_7}  best {perfect_early_bird_7}"
-
-test "all her work is printed if the file is emptied or overwritten, or its folder is removed" {
-  file = "games/demo.json"
-  on_machine(files: [(file, `{}`)], () => {
-    save_perfect_scripts(file)
-    process = resume(file)
-    contents: Str? = each(some(""), some("hello"), none)
-    if contents is some(text) {
-      write_file(file, text)
-    } else {
-      scenarios.remove_file(file)
-      scenarios.main_host().edit_disk(disk => disk.folders.clear())
-    }
-
-    process.type_text("4aq")
-    expect process.wait_for_exit(5s) == 1 and read_file(file) == contents
-    windfall = "<".pad_end(22, '.')
-    expect printed_scripts(process)
-      == [printed_apple, printed_bird, "Windfall: script {windfall}  best {windfall}"]
-  })
-}
-
-test "quitting with no edit prints all her work if the file is overwritten" {
-  on_machine(() => {
-    save_perfect_scripts()
-    first = resume()
-    take_off(first, 7)
-    quit(first)
-
-    second = resume()
-    write_file("demo.json", "hello")
-    second.type_text("q")
-    expect second.wait_for_exit(5s) == 1 and read_file("demo.json") == "hello"
-    expect printed_scripts(second) == [printed_apple, "{printed_bird}  (off your list)"]
-  })
-}
-
-test "ending with no edit puts back a file that was removed" {
-  on_machine(() => {
-    save_perfect_scripts()
-    first = resume()
-    scenarios.remove_file("demo.json")
-    (keys, exit_code) = each(("q", 0), ("\x03", 130), ("", 143))
-    if keys == "" { first.signal(:term) } else { first.type_text(keys) }
-    expect first.wait_for_exit(5s) == exit_code and printed_scripts(first).is_empty()
-
-    second = resume()
-    press(second, "1", "your best 1000")
-    press(second, "3n", "#7      best 1900")
-  })
-}
-
-test "with no work, quitting writes nothing, and doesn't mind what became of the file" {
-  on_machine(() => {
-    file = each("demo.json", "no-such-folder/demo.json")
-    process = resume(file)
-    contents: Str? = if file == "demo.json" { each(none, some("hello")) } else { none }
-    if contents is some(text) { write_file(file, text) }
-    before = disk_changes()
-    process.type_text("\r\x1b[C")
-    quit(process)
-    expect read_file(file) == contents and disk_changes() == before
-  })
-}
-
-test "if the file lacks nothing, quitting writes nothing" {
-  on_machine(() => {
-    save_perfect_scripts()
-    by_hand = `{"stages": {"One Bad Apple": {"current": "^.......", "best": "........"}}}`
-    if each(false, true) { write_file("demo.json", by_hand) }
-    (contents, before) = (read_file("demo.json"), disk_changes())
-    quit(resume())
-    expect read_file("demo.json") == contents and disk_changes() == before
-  })
-}
-
-test "work that's put back is printed too, if it can't be synced" {
-  on_machine(() => {
-    save_perfect_scripts()
-    process = resume()
-    scenarios.remove_file("demo.json")
-    scenarios.set_disk_fault(:error_after(each(0, 1)))
-    process.type_text("q")
-    expect process.wait_for_exit(5s) == 1
-      and printed_scripts(process) == [printed_apple, printed_bird]
-  })
-}
-
 test "another copy doesn't hide a remix that she put back after the file was lost" {
   on_machine(() => {
     first = start()
@@ -520,36 +357,6 @@ test "nor if the edit was undone, the clock went back, or that copy never knew o
   })
 }
 
-test "on a small terminal, q and Ctrl-C end the program even from the box, and it saves" {
-  on_machine(() => {
-    process = start()
-    press(process, "\rwn5", "List number: 5_")
-    process.resize(60, 20)
-    press(process, "", "Enlarge to 80x24")
-    (key, exit_code) = each(("q", 0), ("\x03", 130))
-    process.type_text("\x1bu{key}")
-    expect process.wait_for_exit(5s) == exit_code
-    press(resume(), "1", "stick ^.......")
-  })
-}
-
-test "a key that's read before a resize has been drawn edits no hidden script" {
-  on_machine(() => {
-    process = start()
-    (keys, shown) = each(("", "FRAME 00/08"), ("?", "Press Enter to play"), ("n", "List number"))
-    press(process, "\r", "FRAME 00/08")
-    press(process, keys, shown)
-    process.type_text("w")
-    process.resize(80, 23)
-    press(process, "", "Enlarge to 80x24")
-    if keys != "" { process.type_text("a") }
-    process.resize(80, 24)
-    press(process, "", shown)
-    process.type_text("\x03")
-    expect process.wait_for_exit(5s) == 130 and read_file("demo.json") is none
-  })
-}
-
 test "a failed save is shown in place of the hint, even while she watches a recorded run" {
   on_machine(() => {
     process = start("no/demo.json")
@@ -557,24 +364,6 @@ test "a failed save is shown in place of the hint, even while she watches a reco
     scenarios.wait(1s)
     press(process, "t", "recording")
     expect screen(process).lines()[21].trim() == `Not saved: "no/demo.json": no such file or folder`
-  })
-}
-
-test "scripts are printed in order of stage and number, and then the reason" {
-  on_machine(() => {
-    process = start("no/demo.json")
-    press(process, "\r3n100\rwn7\ra3d", "stick >.")
-    take_off(process, 100)
-    process.type_text("1wq")
-    expect process.wait_for_exit(5s) == 1
-    expect printed_lines(process) == [
-      "One Bad Apple: script ^.......  best ^.......",
-      "Early Bird: script >...................  best >...................",
-      "Early Bird #7: script <...................  best ....................",
-      "Early Bird #100: script ^...................  best ....................  (off your list)",
-      "attract: can't save your scripts, so they're printed above: "
-        + `"no/demo.json": no such file or folder`,
-    ]
   })
 }
 

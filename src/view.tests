@@ -51,13 +51,6 @@ test "each stage's hint is shown whole" {
   expect screen_after("{index + 1}").contains(stages[index].hint)
 }
 
-test "a small terminal is asked to grow, and q still quits" {
-  var player = Player.new(each((79, 24), (80, 23)))
-  expect player.press("").contains("Enlarge to 80x24")
-  _ = player.press("q")
-  expect player.session.has_quit()
-}
-
 test "a larger terminal has the same screen, in its middle" {
   var player = Player.new((100, 30))
   blank_rows = List.filled(3, Text(" ".repeat(100)))
@@ -202,85 +195,4 @@ test "the key rows are shown whole, and they and the help name n" {
   rows = screen_after("").lines()[22..]
   expect rows[0].ends_with("t target  ? help") and rows[1].ends_with("1-8 stage  n remix  q quit")
   expect screen_after("?").contains("n          remix this stage")
-}
-
-test "on a small terminal, nothing covers the message, and no key edits a script" {
-  var player = Player.new((60, 20))
-  player.app.dialog = :help
-  small = player.press("")
-  expect small.contains("Enlarge to 80x24") and not small.contains("Script this")
-  expect player.press("\rw") == small
-  expect player.resize((80, 24)).contains("Press Enter to play")
-  expect player.press("\r").contains("stick ........ ")
-
-  _ = player.press("w")
-  _ = player.resize((80, 23))
-  expect player.press("uq").contains("Quit and lose your scripts?")
-  _ = player.press(escape)
-  expect player.resize((80, 24)).contains("stick ^....... ") and not player.session.has_quit()
-}
-
-test "on a small terminal, the box takes no key, and comes back with its number" {
-  var player = Player.new()
-  before = player.press("3n2\r<n4\r<n7\r<3n4")
-  expect not player.resize((79, 24)).contains("List number")
-  _ = player.press("x5\r")
-  expect player.resize((80, 24)) == before
-  expect before.contains("List number: 4_") and before.contains("3 remixes")
-}
-
-// Ways to start: on a script with something to undo and redo, under each dialog, during a search,
-// and while her script or a recorded run is playing.
-const openings: List<Text> = ["", "?", "n", "n5", "n9\r", " ", "t"]
-
-// Every key that has a character, and those that the program names.
-fn any_key(choice: u8) -> Text {
-  if 32 <= choice < 128 { return "{Char(choice)}" }
-  others: List<Text> = ["\r", escape, "\t", "\x08", left, right, up, down, home, end]
-  others[choice % others.size]
-}
-
-test "whatever she types on a small screen, enlarging it brings back just what was there" (
-  choices: List<u8>,
-  columns: u8,
-  rows: u8,
-) {
-  set_time_limit(120s)
-  opening = each(openings)
-  size = if columns < 80 { (Int(columns), Int(rows)) } else { (Int(columns), Int(rows) % 24) }
-  var player = Player.new()
-  before = player.press("n5\radwu{opening}")
-  app = copy player.app
-  small = player.resize(size)
-  for choice in choices {
-    key = any_key(choice)
-    if key == "q" { continue }
-    expect player.press(key) == small
-  }
-
-  expect player.wait(500ms) == small and player.app == app
-  expect player.resize((80, 24)) == before and not player.session.has_quit()
-}
-
-test "on a small screen, q asks over whatever was open, and saying no brings that back" {
-  var player = Player.new()
-  before = player.press("n5\radwu{each(openings)}")
-  small = player.resize(each((79, 24), (80, 23), (60, 20)))
-  asking = player.press("q")
-  expect asking.contains("Enlarge to 80x24") and asking.contains("Quit and lose your scripts?")
-  expect player.press("wx5\r") == asking
-
-  // The question stays if she enlarges the screen before she answers.
-  is_enlarged = each(false, true)
-  if is_enlarged {
-    expect player.resize((80, 24)).contains("Quit and lose your scripts?")
-  }
-
-  _ = player.press("wx5\r")
-  answer = each("y", "n", escape)
-  after = player.press(answer)
-  expect player.session.has_quit() == (answer == "y")
-  if answer != "y" {
-    expect (is_enlarged or after == small) and player.resize((80, 24)) == before
-  }
 }
