@@ -74,7 +74,7 @@ test "the cabinet shows everything where it is, in any script" (sticks: [Stick; 
   expect_true_cabinet(Replay.new(layout, sticks[..layout.frame_count()]))
 }
 
-test "and in every recorded run" {
+test "the cabinet shows everything where it is, in every recorded run" {
   expect_true_cabinet(stages[each(0..stages.size)].targets[each(0..3)])
 }
 

@@ -122,7 +122,7 @@ test "the game agrees with a plain version" (seed: u64, start: Column, sticks: [
 
 type Birds = List<Bird> where it.size <= 3
 
-test "it agrees for any birds, under unsorted and repeated drops" (
+test "the game agrees with a plain version for any birds, under unsorted and repeated drops" (
   seed: u64,
   start: Column,
   birds: Birds,
@@ -132,7 +132,7 @@ test "it agrees for any birds, under unsorted and repeated drops" (
   expect_every_frame_as_modeled(layout, sticks)
 }
 
-test "it agrees on every recorded run" {
+test "the game agrees with a plain version on every recorded run" {
   for stage in stages {
     for target in stage.targets { expect_every_frame_as_modeled(stage.layout, target.script) }
   }

@@ -62,7 +62,7 @@ test "Space plays to the end, and from there plays again from the start" {
   expect player.press(" ").contains("FRAME 00/08") and player.app.is_playing
 }
 
-test "Space or any other key pauses" {
+test "Space or any other key pauses the playback" {
   var player = Player.new()
   _ = player.press(" ")
   _ = player.wait(400ms)

@@ -102,7 +102,7 @@ test "any script's numbers, drawn or upcoming, are shown with their true users" 
   expect_true_list(Replay.new(layout, sticks[..layout.frame_count()]))
 }
 
-test "so are those of every recorded run" {
+test "every recorded run's numbers are shown with their true users" {
   for stage in stages {
     for target in stage.targets { expect_true_list(target) }
   }

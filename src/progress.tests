@@ -27,7 +27,7 @@ test "a missing file is a new player" {
     == stages.map(stage => Replay.idle(stage.layout))
 }
 
-test "both scripts come back" {
+test "a stage's script and best script both come back from the file" {
   save_stage(0, editor_for("<.......", "^......."))
   expect scripts_of(load_stages("demo.json")[0])
     == Scripts { current: "<.......", best: "^......." }
@@ -57,7 +57,7 @@ test "a script that was improved by hand in the file becomes the best" {
   expect editor_for("^.......", "........").best.score() == 1000
 }
 
-test "and a save doesn't lose it" {
+test "a save keeps a script that was improved by hand in the file as the best" {
   io.save("demo.json", `{"stages": {"One Bad Apple": {"current": "^.......", "best": "........"}}}`)
   save_stage(0, editor_for("<<<.....", "<<<....."))
   expect scripts_of(load_stages("demo.json")[0])

@@ -35,7 +35,7 @@ test "a puzzle is found by its name" (stage: u8, remix: ListNumber?) {
   expect Puzzle.from_name(puzzle.name()) == puzzle
 }
 
-test "and by no other" {
+test "a name that's spelled another way finds no puzzle" {
   ending = each("s", " #", " #0", " #07", " #+7", " #-7", " #100000", " #7 #7", "#7")
   expect Puzzle.from_name("Early Bird{ending}") is none
 }

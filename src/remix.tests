@@ -47,7 +47,7 @@ test "a remix is unfair if a flawed script equals the best flawless one" {
   expect judge(2, 284) == :unfair(:flawed_top(1500))
 }
 
-test "or beats it" {
+test "a remix is unfair if a flawed script beats every flawless one" {
   expect ending_of(3, 592, ".<<<<.<>^<.....>>...>>") == (1700, false)
   expect judge(3, 592) == :unfair(:flawed_top(1700))
 }
@@ -83,12 +83,12 @@ test "the first stage's first 300 remixes are judged as the rules say" {
   for list in 1..=300 { expect_plain_verdict(0, list) }
 }
 
-test "so is any remix of the first five stages" (stage: u8, list: ListNumber) {
+test "any remix of the first five stages is judged as the rules say" (stage: u8, list: ListNumber) {
   set_time_limit(120s)
   expect_plain_verdict(stage % 5, list)
 }
 
-test "on the longer stages too, no script beats the top target and no flawed one equals it" {
+test "no script beats a long remix's top target, and no flawed one equals it" {
   set_time_limit(120s)
   remix = fair(each(5, 6, 7), each(7, 99_999))
   top = remix.top_target().score()

@@ -165,7 +165,7 @@ test "Enter alone opens the next fair remix that isn't on her list" {
   expect player.enter("n\r").contains("none is left") and player.app.puzzle.remix == 99_998
 }
 
-test "it counts from after the remix on screen, or from 1 on a stage" {
+test "Enter alone counts from after the remix on screen, or from 1 on a stage" {
   var player = Player.new()
   expect player.enter("n5\rn\r").contains("One Bad Apple #9 ")
   expect player.enter("1n\r").contains("One Bad Apple #5 ")
@@ -174,7 +174,7 @@ test "it counts from after the remix on screen, or from 1 on a stage" {
   expect player.enter("n\r").contains("none is left")
 }
 
-test "a best script counts as work, but an edit that's undone without beating it doesn't" {
+test "a best script puts a remix on her list, but an edit that's undone without one doesn't" {
   (keys, next) = each(("...>>>>>{home}c", 9), ("w", 9), ("wu", 5), ("t{end}", 5))
   var player = Player.new()
   _ = player.enter("n5\r{keys}1n\r")
@@ -211,7 +211,7 @@ test "Up and Down start from the number in the box, and stop at the ends" {
   expect player.press("n{keys}").contains("List number: {number}_")
 }
 
-test "they reach every remix of a long list, which scrolls to show it" {
+test "Up and Down reach every remix of a long list, which scrolls to show it" {
   lists = List<ListNumber>.filled_by(120, index => 7 * (index + 1))
   (key, order) = each((down, lists), (up, lists.reversed()))
   var player = player_with(lists.reversed())
@@ -275,7 +275,7 @@ test "Enter alone can open a remix that's off her list, and looking at it doesn'
   expect box_rows(player.press("n")).is_empty()
 }
 
-test "the remix on screen stays there, and any change to its script puts it back" {
+test "x leaves the remix on screen, and any change to its script puts it back on her list" {
   var player = player_with_three()
   before = player.press("n4\r")
   expect player.press("n4x{escape}") == before and before.contains("Early Bird #4 ")
@@ -283,7 +283,7 @@ test "the remix on screen stays there, and any change to its script puts it back
   expect box_rows(player.press("{keys}n")) == all_three
 }
 
-test "a key that leaves its script as it was doesn't put it back" {
+test "a key that leaves a remix's script as it was doesn't put it back on her list" {
   var player = player_with_three()
   _ = player.press("n4\rn4x{escape}")
   keys = each("{home}<", "s", "s\x7f", "x", "i", "c", "r", "{end}w", "tw", " ", "3w", "n7\r{home}w")

@@ -25,7 +25,7 @@ test "the first five stages have the endings that a plain search finds, on any l
   expect_same_endings_as_plain_search(Layout { ..stages[Int(seed % 5)].layout, seed })
 }
 
-test "so do short demos with two birds and several fruits in the air" (seed: u64) {
+test "short, busy demos with two birds have the endings that a plain search finds" (seed: u64) {
   var rng = random.new(seed)
   birds = List.filled_by(2, _ => {
     Bird { column: rng.below(10), height: rng.below(6), period: 1 + rng.below(4) }

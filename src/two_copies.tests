@@ -87,7 +87,7 @@ test "another copy doesn't put a remix back by saving" {
   })
 }
 
-test "a change to its script in another copy puts it back, and the first leaves it on" {
+test "an edit in one copy puts back a remix that the other took off, and it stays on" {
   on_machine(() => {
     save_three_remixes()
     (first, second) = (resume(), resume())

@@ -136,7 +136,16 @@ test "the hint gives way to the stars of the recorded run that she's watching" {
 }
 
 // The remix box takes every key itself, so the session can't list the ones that it uses.
-const box_keys: List<tui.Key> = [:enter, :escape, :char('0'), :char('5'), :backspace, :up, :down]
+const box_keys: List<tui.Key> = [
+  :enter,
+  :escape,
+  :char('0'),
+  :char('5'),
+  :char('x'),
+  :backspace,
+  :up,
+  :down,
+]
 
 test "no key lowers a best score, and only undo, redo and b change earlier frames" (
   choices: List<u8>,
