@@ -1,9 +1,45 @@
 import system { FakeDisk }
 import ./app { App }
 import ./puzzle { originals }
+import ./saved_file { SavedFile }
 import ./stages { Stage, stages }
 
 with Fs, Disk, FileInfo, FileControl = FakeDisk.new()
+
+// On this list, ...>>>>> scores 1000. On the stage's own list it scores nothing.
+const remix = Puzzle { stage: 0, remix: 5 }
+const remix_scripts = Scripts { current: "<.......", best: "...>>>>>" }
+
+// These are as earlier versions wrote them, before there was an x, and before it had a time.
+const file_before_x =
+  `{"stages": {"One Bad Apple #5": {"current": "<.......", "best": "...>>>>>"}}}`
+
+const file_before_times =
+  `{"stages": {"One Bad Apple #5": {"current": "<.......", "best": "...>>>>>"}},`
+    + ` "off_list": {"One Bad Apple #5": true}}`
+
+// A script in a file that anyone may have written.
+type Written = idle | one_star | two_stars | three_stars | too_short | unknown_letter
+
+fn Written.letters(self, stage: Stage) -> Text {
+  idle = Replay.idle(stage.layout).letters()
+  match self {
+    :idle => idle
+    :one_star => stage.targets[0].letters()
+    :two_stars => stage.targets[1].letters()
+    :three_stars => stage.targets[2].letters()
+    :too_short => idle[1..]
+    :unknown_letter => "w{idle[1..]}"
+  }
+}
+
+// Writes a file that has just these entries for one name.
+fn write_entries(name: Str, scripts: Scripts? = none, is_off: Bool? = none) {
+  var file = SavedFile {}
+  if scripts is some(entry) { file.stages[name] = entry }
+  if is_off is some(entry) { file.off_list[name] = entry }
+  io.save("demo.json", json.encode(file))
+}
 
 fn editor_for(current: Str, best: Str) -> Editor {
   Scripts { current, best }.resume(stages[0].layout)
@@ -21,6 +57,26 @@ fn save_stage(index: Size, editor: Editor) {
   own[originals[index]] = scripts_of(editor)
   _ = save("demo.json", Work { scripts: own }, [originals[index]])
 }
+
+// What a copy of the program has if it only knows of the remix.
+fn work_on_remix(scripts: Scripts, is_off: Bool = false) -> Work {
+  var own = Work { scripts: Map.of_pairs([(remix, scripts)]) }
+  if is_off { own.off_list.add(remix) }
+  own
+}
+
+// What she has done to the remix since that copy's last save.
+type Done = nothing | edited | taken_off_or_put_back
+
+fn save_remix(own: Work, done: Done) {
+  _ = match done {
+    :nothing => save("demo.json", own, [])
+    :edited => save("demo.json", own, [remix], Set.of([remix]))
+    :taken_off_or_put_back => save("demo.json", own, [], Set.of([remix]))
+  }
+}
+
+// Stages.
 
 test "a missing file is a new player" {
   expect load_stages("demo.json").map(editor => editor.replay)
@@ -58,7 +114,7 @@ test "a script that was improved by hand in the file becomes the best" {
 }
 
 test "a save keeps a script that was improved by hand in the file as the best" {
-  io.save("demo.json", `{"stages": {"One Bad Apple": {"current": "^.......", "best": "........"}}}`)
+  write_entries("One Bad Apple", Scripts { current: "^.......", best: "........" })
   save_stage(0, editor_for("<<<.....", "<<<....."))
   expect scripts_of(load_stages("demo.json")[0])
     == Scripts { current: "<<<.....", best: "^......." }
@@ -96,35 +152,17 @@ test "every stage gets back its own scripts" {
   expect load_stages("demo.json") == editors
 }
 
-// A script in a file that anyone may have written.
-type Written = idle | one_star | two_stars | three_stars | too_short | unknown_letter
-
-fn Written.letters(self, stage: Stage) -> Text {
-  idle = Replay.idle(stage.layout).letters()
-  match self {
-    :idle => idle
-    :one_star => stage.targets[0].letters()
-    :two_stars => stage.targets[1].letters()
-    :three_stars => stage.targets[2].letters()
-    :too_short => idle[1..]
-    :unknown_letter => "w{idle[1..]}"
-  }
-}
-
 test "a save refuses just the files that a load does, and lowers no best score in the rest" (
   entries: [(Written, Written)?; 2],
 ) {
-  var progress = Progress {}
+  var file = SavedFile {}
   for index, entry in entries {
     (current, best) = entry else continue
     stage = stages[index]
-    progress.stages[stage.name] = Scripts {
-      current: current.letters(stage),
-      best: best.letters(stage),
-    }
+    file.stages[stage.name] = Scripts { current: current.letters(stage), best: best.letters(stage) }
   }
 
-  contents = json.encode(progress)
+  contents = json.encode(file)
   io.save("demo.json", contents)
   editor = Editor.new(stages[0].targets[each(0..3)])
   before = load_stages("demo.json") catch Damaged(_) {
@@ -139,134 +177,134 @@ test "a save refuses just the files that a load does, and lowers no best score i
   expect after[0].best.score() == max(before[0].best.score(), editor.best.score())
 }
 
-// On this list, ...>>>>> scores 1000. On the stage's own list it scores nothing.
-const remix = Puzzle { stage: 0, remix: 5 }
-
-fn save_remix(current: Str, best: Str, is_edited: Bool) {
-  own = Map.of_pairs([(remix, Scripts { current, best })])
-  _ = save("demo.json", Work { scripts: own }, if is_edited { [remix] } else { [] })
-}
+// Remixes.
 
 test "a remix is saved under its name, apart from its stage" {
-  save_remix("<.......", "...>>>>>", true)
+  save_remix(work_on_remix(remix_scripts), :edited)
   expect io.read_text("demo.json").contains(`"One Bad Apple #5"`)
-  expect load("demo.json").scripts.into_list()
-    == [(remix, Scripts { current: "<.......", best: "...>>>>>" })]
+  expect load("demo.json").scripts.into_list() == [(remix, remix_scripts)]
 }
 
 test "a remix keeps the script that was edited last, and the best one on its own list" {
   (in_file, own) = each(("...>>>>>", "^......."), ("^.......", "...>>>>>"))
-  is_edited = each(true, false)
-  save_remix("^.......", in_file, true)
-  save_remix("........", own, is_edited)
-  current = if is_edited { "........" } else { "^......." }
+  (done, current) = each((Done.edited, "........"), (Done.nothing, "^......."))
+  save_remix(work_on_remix(Scripts { current: "^.......", best: in_file }), :edited)
+  save_remix(work_on_remix(Scripts { current: "........", best: own }), done)
   expect load("demo.json").scripts[remix] == Scripts { current, best: "...>>>>>" }
 }
 
-test "a remix that she hasn't worked on isn't saved" {
-  save_remix("........", "........", each(true, false))
+test "a remix that she hasn't worked on leaves no trace in the file, whatever she did to it" {
+  save_remix(work_on_remix(Scripts { current: "........", best: "........" }), each(Done.all))
   expect load("demo.json").scripts.is_empty() and not io.read_text("demo.json").contains("#")
 }
 
 test "an entry that names no stage or remix is left alone" {
   name = each("Ninth Stage", "Ninth Stage #5", "One Bad Apple #05", "One Bad Apple #0")
   entry = Scripts { current: "^", best: "?" }
-  io.save("demo.json", json.encode(Progress { stages: Map.of_pairs([(Text(name), entry)]) }))
+  write_entries(name, entry)
   expect load("demo.json").scripts.is_empty()
-  save_remix("<.......", "...>>>>>", true)
+  save_remix(work_on_remix(remix_scripts), :edited)
   expect decode(io.read("demo.json")).stages.get(name) == entry
 }
 
+// Her list.
+
 test "a file from before remixes could be taken off has none off, and a save adds no list to it" {
-  io.save(
-    "demo.json",
-    `{"stages": {"One Bad Apple #5": {"current": "<.......", "best": "...>>>>>"}}}`,
-  )
+  io.save("demo.json", file_before_x)
   expect load("demo.json").scripts.has(remix) and load("demo.json").off_list.is_empty()
-  save_remix(">.......", "...>>>>>", true)
+  save_remix(work_on_remix(Scripts { ..remix_scripts, current: ">......." }), :edited)
   expect not io.read_text("demo.json").contains("off_list")
 }
 
 test "a save only overrules what the file says of her list if she has changed that" {
-  (in_file, own, is_changed) = (each("", "true", "false"), each(true, false), each(true, false))
-  if in_file != "" {
-    io.save("demo.json", "\{\"off_list\": \{\"{remix.name()}\": {in_file}}}")
-  }
-
-  only_if = [Set<Puzzle>(), Set.of([remix])]
-  scripts = Map.of_pairs([(remix, Scripts { current: "<.......", best: "...>>>>>" })])
-  _ = save("demo.json", Work { scripts, off_list: only_if[Int(own)] }, [], only_if[Int(is_changed)])
+  in_file: Bool? = each(none, some(true), some(false))
+  (is_off, done) = (each(true, false), each(Done.all))
+  if in_file is not none { write_entries(remix.name(), is_off: in_file) }
+  own = work_on_remix(remix_scripts, is_off)
+  save_remix(own, done)
   loaded = load("demo.json")
-  expect loaded.off_list.has(remix)
-    == if is_changed or in_file == "" { own } else { in_file == "true" }
-  expect loaded.scripts == scripts
+  expect loaded.off_list.has(remix) == if done is :nothing { in_file else is_off } else { is_off }
+  expect loaded.scripts == own.scripts
 }
 
 test "a name that's off the list and names no remix is left alone" {
   io.save("demo.json", `{"off_list": {"Ninth Stage #5": true}}`)
   expect load("demo.json").off_list.is_empty()
-  save_remix("<.......", "...>>>>>", true)
+  save_remix(work_on_remix(remix_scripts), :edited)
   expect decode(io.read("demo.json")).off_list.get("Ninth Stage #5") == true
 }
 
-test "a file lacks a remix's scripts, a better best script or an x, but not a script that differs" {
-  (entry, record, is_lacking) = each(
-    (`{"current": "<.......", "best": "...>>>>>"}`, "true", false),
-    (`{"current": ">.......", "best": "...>>>>>"}`, "false", false),
-    (`{"current": "...>>>>>", "best": "........"}`, "true", false),
-    (`{"current": "<.......", "best": "<......."}`, "true", true),
-    (`{"current": "<.......", "best": "...>>>>>"}`, "", true),
-    ("", "true", true),
-    ("damaged", "true", true),
+// Work that the file has lost.
+
+type Loss = scripts | best_script | x
+
+// She has taken the remix off her list, and hasn't worked on any stage.
+fn lacking_after_x() -> List<Puzzle> {
+  var own = work_on_remix(remix_scripts, is_off: true)
+  for puzzle, scripts in App.new().scripts() { own.scripts[puzzle] = scripts }
+  lacking("demo.json", own).keys()
+}
+
+test "a file lacks a remix's scripts, a better best script or an x" {
+  match each(Loss.all) {
+    :scripts => write_entries(remix.name(), is_off: true)
+    :best_script => write_entries(remix.name(), Scripts { ..remix_scripts, best: "<......." }, true)
+    :x => write_entries(remix.name(), remix_scripts)
+  }
+
+  expect lacking_after_x() == [remix]
+}
+
+test "a damaged file lacks all her work" {
+  io.save("demo.json", `{"stages": {"One Bad Apple #5": damaged}}`)
+  expect lacking_after_x() == [remix]
+}
+
+test "a file lacks nothing just because its script, or its record of her list, differs" {
+  (current, best, is_off) = each(
+    ("<.......", "...>>>>>", true),
+    (">.......", "...>>>>>", false),
+    ("...>>>>>", "........", true),
   )
-  [entries, records] = [entry, record].map(value => if value == "" {
-    ""
-  } else {
-    "\"{remix.name()}\": {value}"
-  }) else panic("there are two")
-
-  io.save("demo.json", "\{\"stages\": \{{entries}}, \"off_list\": \{{records}}}")
-
-  var own = Work { scripts: App.new().scripts(), off_list: Set.of([remix]) }
-  own.scripts[remix] = Scripts { current: "<.......", best: "...>>>>>" }
-  expect lacking("demo.json", own).keys() == if is_lacking { [remix] } else { [] }
+  write_entries(remix.name(), Scripts { current, best }, is_off)
+  expect lacking_after_x().is_empty()
 }
 
 test "a file from before changes had times keeps its x, until an edit is saved" {
-  entries = `"stages": {"One Bad Apple #5": {"current": "<.......", "best": "...>>>>>"}}`
-  records = `"off_list": {"One Bad Apple #5": true}`
-  io.save("demo.json", "\{{entries}, {records}}")
+  io.save("demo.json", file_before_times)
   own = load("demo.json")
   io.remove("demo.json")
   is_edited = each(true, false)
-  if is_edited {
-    _ = save("demo.json", Work { scripts: own.scripts }, [remix], Set.of([remix]))
-  }
-
-  _ = save("demo.json", own, [])
+  if is_edited { save_remix(work_on_remix(remix_scripts), :edited) }
+  save_remix(own, :nothing)
   expect load("demo.json").off_list.has(remix) == not is_edited
 }
 
-test "changing a remix that she hasn't worked on leaves no trace of it" {
-  scripts = Map.of_pairs([(remix, Scripts { current: "........", best: "........" })])
-  _ = save("demo.json", Work { scripts }, [], Set.of([remix]))
-  expect not io.read_text("demo.json").contains("#")
-}
-
 test "once a copy that knows of a later edit has saved over a backup, an old x isn't restored" {
-  save_remix("<.......", "<.......", true)
+  write_entries(remix.name(), Scripts { current: "<.......", best: "<......." })
   backup = io.read("demo.json")
-  _ = save("demo.json", Work { ..load("demo.json"), off_list: Set.of([remix]) }, [], Set.of([
-    remix,
-  ]))
+  save_remix(Work { ..load("demo.json"), off_list: Set.of([remix]) }, :taken_off_or_put_back)
   with_x = load("demo.json")
-  edited = Map.of_pairs([(remix, Scripts { current: "...>>>>>", best: "...>>>>>" })])
-  _ = save("demo.json", Work { scripts: edited }, [remix], Set.of([remix]))
+  save_remix(work_on_remix(Scripts { current: "...>>>>>", best: "...>>>>>" }), :edited)
   with_edit = load("demo.json")
 
   io.save("demo.json", backup)
-  for own in [with_edit, with_x] { _ = save("demo.json", own, []) }
+  for own in [with_edit, with_x] { save_remix(own, :nothing) }
   loaded = load("demo.json")
-  expect loaded.scripts[remix] == Scripts { current: "<.......", best: "...>>>>>" }
-  expect loaded.off_list.is_empty()
+  expect loaded.scripts[remix] == remix_scripts and loaded.off_list.is_empty()
+}
+
+test "a backup's x keeps its own time, so it can't later be restored over a newer edit" {
+  io.save("demo.json", file_before_times)
+  save_remix(work_on_remix(remix_scripts), :edited)
+  with_edit = load("demo.json")
+
+  io.save("demo.json", file_before_times)
+  save_remix(with_edit, :nothing)
+  with_x = load("demo.json")
+  expect with_x.off_list.has(remix)
+
+  io.remove("demo.json")
+  for own in [with_edit, with_x] { save_remix(own, :nothing) }
+  expect load("demo.json").off_list.is_empty()
 }

@@ -1,5 +1,5 @@
 // However the program ends, each stage and remix that she has worked on is saved or is printed.
-import json { Json }
+import json
 import server/scenarios { HostProcess, read_file, write_file }
 import ./machine {
   on_machine, press, printed_lines, printed_scripts, quit, resume, save_perfect_scripts,
@@ -9,6 +9,7 @@ import ./player { perfect_early_bird_7 }
 import ./progress { Scripts }
 import ./puzzle { ListNumber }
 import ./remix
+import ./saved_file { SavedFile }
 
 with scenarios
 
@@ -216,8 +217,6 @@ type Visit = stay_away | look | hop
 type Mishap = nothing | removed | emptied | overwritten | backup_restored
 
 data History { list: ListNumber, start: Start, is_in_backup: Bool, early: Visit, late: Visit }
-
-data SavedFile is Json { stages: Map<Text, Scripts> = Map(), off_list: Map<Text, Bool> = Map() }
 
 const first_script = "...>>>>>"
 
