@@ -107,6 +107,78 @@ pub fn save(
   own.changed_at
 }
 
+// The puzzles that she has worked on, of which a save would put something back. A file that's
+// missing or can't be read lacks them all.
+pub fn lacking(path: Path, own: Work) -> Set<Puzzle> {
+  var trial = decode(io.read(path)) catch _ { Progress {} }
+  var lacking = Set<Puzzle>()
+  for puzzle, scripts in own.scripts {
+    if scripts.has_work() and trial.put_back(own, puzzle) { lacking.add(puzzle) }
+  }
+
+  lacking
+}
+
+fn Progress.merge(edit self, own: Work, puzzle: Puzzle, is_edited: Bool, is_list_change: Bool) {
+  name = puzzle.name()
+  does_record_stand = @off_list.has(name) and not is_list_change
+  _ = @put_back(own, puzzle)
+  if is_edited and edit @stages.get(name) is some(saved) {
+    saved.current = own.scripts[puzzle].current
+  }
+
+  if is_list_change and edit @off_list.get(name) is some(is_off) {
+    is_off = own.off_list.has(puzzle)
+  }
+
+  // A record that stands keeps its own time. With hers, a backup's old x would look as new as her
+  // later edit, and another copy could then restore it over that edit.
+  if not does_record_stand { @keep_later_time(own, puzzle) }
+}
+
+// Puts back the scripts, the better best script or the x that the file lacks. Returns whether it
+// lacked any of those.
+fn Progress.put_back(edit self, own: Work, puzzle: Puzzle) -> Bool {
+  lacked_scripts = @put_back_scripts(puzzle, own.scripts[puzzle])
+  lacked_x = @put_back_x(own, puzzle)
+  lacked_scripts or lacked_x
+}
+
+fn Progress.put_back_scripts(edit self, puzzle: Puzzle, own: Scripts) -> Bool {
+  name = puzzle.name()
+  edit saved = @stages.get(name) else {
+    if not own.has_work() { return false }
+    @stages[name] = own
+    return true
+  }
+
+  // She can't type during a save, so it only plays the scripts that differ.
+  if saved == own { return false }
+
+  // The file's current script is its best one if that was improved by hand.
+  layout = puzzle.layout()
+  saved_best = saved.resume(layout).best
+  is_better = play(layout, own.best).score() > saved_best.score()
+  saved.best = if is_better { own.best } else { saved_best.letters() }
+  is_better
+}
+
+// The file lacks her x if it has no record of that, nor of a later edit.
+fn Progress.put_back_x(edit self, own: Work, puzzle: Puzzle) -> Bool {
+  is_lacking = own.off_list.has(puzzle)
+    and not @off_list.has(puzzle.name())
+    and @last_change(puzzle) <= own.last_change(puzzle)
+  if is_lacking { @off_list[puzzle.name()] = true }
+  is_lacking
+}
+
+fn Progress.keep_later_time(edit self, own: Work, puzzle: Puzzle) {
+  time = own.last_change(puzzle)
+  if time > @last_change(puzzle) and @stages.has(puzzle.name()) {
+    @changed_at[puzzle.name()] = time
+  }
+}
+
 // This is after any change that she or the file knows of, even if the clock has been set back.
 fn Progress.time_of_change(self, own: Work, puzzle: Puzzle) -> Moment {
   max(Clock.now(), max(@last_change(puzzle), own.last_change(puzzle)) + 1ms)
@@ -119,69 +191,6 @@ fn Progress.last_change(self, puzzle: Puzzle) -> Moment {
 }
 
 fn Work.last_change(self, puzzle: Puzzle) -> Moment { @changed_at.get(puzzle) else Moment.epoch() }
-
-fn Progress.merge(edit self, own: Work, puzzle: Puzzle, is_edited: Bool, is_list_change: Bool) {
-  (name, scripts) = (puzzle.name(), own.scripts[puzzle])
-  if edit @stages.get(name) is some(saved) {
-    // She can't type during a save, so it only plays the scripts that differ.
-    if saved != scripts { saved = merged(puzzle.layout(), saved, scripts, is_edited) }
-  } else if scripts.has_work() {
-    @stages[name] = scripts
-  }
-
-  if edit @off_list.get(name) is some(is_off) {
-    if not is_list_change { return }
-    is_off = own.off_list.has(puzzle)
-  } else if @has_lost_x(own, puzzle) {
-    @off_list[name] = true
-  }
-
-  if @stages.has(name) and own.last_change(puzzle) > @last_change(puzzle) {
-    @changed_at[name] = own.last_change(puzzle)
-  }
-}
-
-// The puzzles that she has worked on, for which `save` would put back the scripts, a better best
-// script or an x. A file that's missing or can't be read lacks them all.
-pub fn lacking(path: Path, own: Work) -> Set<Puzzle> {
-  progress = decode(io.read(path)) catch _ { Progress {} }
-  var lacking = Set<Puzzle>()
-  for puzzle, scripts in own.scripts {
-    if scripts.has_work() and progress.lacks(own, puzzle) { lacking.add(puzzle) }
-  }
-
-  lacking
-}
-
-fn Progress.lacks(self, own: Work, puzzle: Puzzle) -> Bool {
-  saved = @stages.get(puzzle.name()) else return true
-  scripts = own.scripts[puzzle]
-  @has_lost_x(own, puzzle)
-    or (saved != scripts and has_better_best(puzzle.layout(), scripts, saved))
-}
-
-// Whether she has taken this remix off her list, and the file has no record of that, nor of a later
-// edit.
-fn Progress.has_lost_x(self, own: Work, puzzle: Puzzle) -> Bool {
-  own.off_list.has(puzzle)
-    and not @off_list.has(puzzle.name())
-    and @last_change(puzzle) <= own.last_change(puzzle)
-}
-
-fn has_better_best(layout: Layout, own: Scripts, saved: Scripts) -> Bool {
-  play(layout, own.best).score() > saved.resume(layout).best.score()
-}
-
-fn merged(layout: Layout, saved: Scripts, own: Scripts, is_edited: Bool) -> Scripts {
-  Scripts {
-    current: if is_edited { own.current } else { saved.current },
-    best: if has_better_best(layout, own, saved) {
-      own.best
-    } else {
-      saved.resume(layout).best.letters()
-    },
-  }
-}
 
 // Loading and saving both read the file this way, so they agree on whether it's damaged.
 fn decode(bytes: [u8]) -> Progress {
