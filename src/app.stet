@@ -2,11 +2,12 @@
 import ./chooser { Chooser }
 import ./editor { Edit, Editor }
 import ./game { Layout }
-import ./progress { Scripts }
+import ./progress { Change, Scripts }
 import ./puzzle { ListNumber, Puzzle, originals }
 import ./remix { Verdict }
 import ./replay { Replay }
 import ./stages { Stage, stages }
+import ./unsaved { Unsaved }
 
 // A target's recorded run, which she can step through but not change.
 pub data Screening { star: Size, viewer: Editor }
@@ -21,9 +22,7 @@ pub type App {
   pub readonly loaded: Frozen<Map<Puzzle, Scripts>>,
   // The remixes that she has taken off her list. They keep their scripts, so no work is lost.
   pub readonly off_list: Frozen<Set<Puzzle>> = Frozen.of(Set()),
-  // The remixes that she has taken off, or put back by changing their scripts, since the last save.
-  // One that's on her list counts too, as another copy of the program may have taken it off.
-  pub list_changes: Set<Puzzle> = Set(),
+  unsaved: Unsaved = Unsaved.new(),
   // The one on screen, and its targets if it's a remix.
   pub readonly puzzle: Puzzle = Puzzle { stage: 0 },
   remix_stage: Frozen<Stage>? = none,
@@ -130,11 +129,11 @@ pub fn App.take_off_list(edit self, list: ListNumber) {
   }
 
   // Every script, best script, cursor and history is as it was, and so is what's on screen.
-  claim identical(self, App { ..old self, off_list: @off_list, list_changes: @list_changes })
+  claim identical(self, App { ..old self, off_list: @off_list, unsaved: @unsaved })
 
   puzzle = Puzzle { stage: @puzzle.stage, remix: list }
   @off_list.edit_value(off_list => _ = off_list.add(puzzle))
-  @list_changes.add(puzzle)
+  @unsaved.add_x(puzzle)
 }
 
 // The puzzle has to be one that she has opened, or that was loaded.
@@ -144,6 +143,14 @@ pub fn App.best_score(self, puzzle: Puzzle) -> Int {
 }
 
 pub fn App.has_work(self) -> Bool { @scripts().any((_, scripts) => scripts.has_work()) }
+
+pub fn App.is_saved(self) -> Bool { @unsaved.is_empty(@editors) }
+
+pub fn App.unsaved_changes(self) -> Map<Puzzle, Change> { @unsaved.changes(@editors) }
+
+pub fn App.mark_saved(edit self) { @unsaved = Unsaved.new() }
+
+pub fn App.mark_save_failed(edit self) { @unsaved.add_failure(@unsaved_changes()) }
 
 // The methods that edit an App don't call this, since their proofs would then have to work through
 // every recorded run, which takes minutes and fails.
@@ -234,20 +241,20 @@ pub fn App.stop_watching(edit self) { @screening = none }
 
 // Calls `change` on her script, unless that's hidden behind a recorded run. It returns the notice.
 fn App.edit_script(edit self, change: fn(edit Editor) -> Text) {
-  before = @own().replay.script
+  old_script = @own().replay.script
+  old_letters = progress.scripts_of(@own())
   @notice = if @screening is none {
     @editors[@puzzle].edit_value(editor => change(edit editor))
   } else {
     "This is a recorded run. Press Esc to return to your script."
   }
 
-  // Changing a remix's script puts it back on her list.
-  if @own().replay.script != before and @puzzle.remix is not none {
-    if @off_list.has(@puzzle) {
-      @off_list.edit_value(off_list => _ = off_list.swap_remove(@puzzle))
-    }
+  if @own().replay.script == old_script { return }
+  @unsaved.add_edit(@puzzle, old_letters)
 
-    @list_changes.add(@puzzle)
+  // Changing a remix's script puts it back on her list.
+  if @puzzle.remix is not none and @off_list.has(@puzzle) {
+    @off_list.edit_value(off_list => _ = off_list.swap_remove(@puzzle))
   }
 }
 

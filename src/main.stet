@@ -8,7 +8,7 @@ import screen_io { ScreenIo }
 import terminal
 import extra/term_ui as ui
 import ./app { App }
-import ./progress { Scripts, Work }
+import ./progress { Work }
 import ./puzzle { Puzzle }
 import ./view
 
@@ -25,10 +25,6 @@ const save_interval = 500ms
 
 data State {
   app: App,
-  // Each puzzle's scripts as they were when this copy last saved them, if it has.
-  saved: Map<Puzzle, Scripts> = Map(),
-  // Those whose last save failed, which may have left either the old scripts or the new ones.
-  failed: List<Puzzle> = [],
   // When the last edit or x that this copy knows of was saved, for each remix.
   changed_at: Frozen<Map<Puzzle, Moment>>,
 }
@@ -47,37 +43,23 @@ fn State.new(file: Path?) -> State {
   State { app, changed_at: Frozen.of(changed_at) }
 }
 
-fn State.unsaved(self) -> List<Puzzle> {
-  var unsaved = List<Puzzle>()
-  for puzzle, editor in @app.editors {
-    scripts = progress.scripts_of(editor.value)
-    earlier = @saved.get(puzzle) else @app.loaded.get(puzzle)
-    is_changed = if earlier is none { scripts.has_work() } else { earlier != scripts }
-    if is_changed or @failed.has(puzzle) { unsaved.push(puzzle) }
-  }
-
-  unsaved
-}
-
-fn State.is_saved(self) -> Bool { @app.list_changes.is_empty() and @unsaved().is_empty() }
-
 fn State.work(self) -> Work {
   Work { scripts: @app.scripts(), off_list: @app.off_list.value, changed_at: @changed_at.value }
 }
 
 fn State.save(edit self, path: Path) {
-  edited = @unsaved()
-  work = @work()
-  @failed = edited
-  @changed_at = Frozen.of(progress.save(path, work, edited, @app.list_changes))
-  @failed.clear()
-  @app.list_changes.clear()
-  for puzzle in edited { @saved[puzzle] = work.scripts[puzzle] }
+  changed_at = progress.save(path, @work(), @app.unsaved_changes()) catch e {
+    @app.mark_save_failed()
+    fail e
+  }
+
+  @changed_at = Frozen.of(changed_at)
+  @app.mark_saved()
 }
 
 // She can play on after a failure, and the save is tried again.
 fn State.autosave(edit self, path: Path) {
-  if not @is_saved() and ui.every("save", save_interval) {
+  if not @app.is_saved() and ui.every("save", save_interval) {
     @app.warning.clear()
     @save(path) catch e { @app.warning = "Not saved: {e}" }
   }
@@ -103,12 +85,12 @@ fn run_on_screen(edit state: State, file: Path?) -> ui.Ending {
 fn State.save_at_end(edit self, path: Path) {
   work = @work()
   lacking = progress.lacking(path, work)
-  if @is_saved() and lacking.is_empty() { return }
+  if @app.is_saved() and lacking.is_empty() { return }
 
   @save(path) catch e {
     // The file may have changed meanwhile, and what this save put back may not last.
     at_risk = lacking.union(progress.lacking(path, work))
-    print_scripts(work, at_risk.union(Set.of(@unsaved())).union(@app.list_changes))
+    print_scripts(work, at_risk.union(Set.of(@app.unsaved_changes().keys())))
     fail e
   }
 }

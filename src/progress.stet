@@ -35,6 +35,15 @@ pub data Work {
   changed_at: Map<Puzzle, Moment> = Map(),
 }
 
+// What she has done to a puzzle since this copy's last save. A save only overrules the file's
+// script, or its record of whether a remix is off her list, if she has changed that here.
+pub table Change        | overrules_script: Bool | overrules_record: Bool {
+  nothing               | false                  | false
+  stage_edited          | true                   | false
+  remix_edited          | true                   | true
+  taken_off_or_put_back | false                  | true
+}
+
 pub data Damaged { reason: LogLine }
 
 Damaged is Shown {
@@ -80,25 +89,20 @@ pub fn load(path: Path) -> Work {
   Work { scripts: loaded, off_list: Set.of(off), changed_at: Map.of_pairs(times) }
 }
 
-// Merges her scripts into the file, which may have been removed or replaced, or may be shared with
-// another copy of the program. A puzzle that's already there keeps its script unless it's one of
-// those that she has `edited`, and keeps its best script unless she has a better one. If the
-// file says whether a remix is off her list, that stands unless it's among the `list_changes`.
-// Returns her `changed_at`, in which the `list_changes` now have the time of this save.
-pub fn save(
-  path: Path,
-  take own: Work,
-  edited: [Puzzle],
-  list_changes: Set<Puzzle> = Set(),
-) -> Map<Puzzle, Moment> {
+// Merges her work into the file, which may have been removed or replaced, or may be shared with
+// another copy of the program. Returns her `changed_at`, in which each remix that's among the
+// `changes` now has the time of this save.
+pub fn save(path: Path, take own: Work, changes: Map<Puzzle, Change>) -> Map<Puzzle, Moment> {
   io.update(path, wait: 1s, contents => {
     var progress = if contents is some(bytes) { decode(bytes) } else { Progress {} }
-    for puzzle in list_changes {
-      own.changed_at[puzzle] = progress.time_of_change(own, puzzle)
+    for puzzle, change in changes {
+      if change.overrules_record {
+        own.changed_at[puzzle] = progress.time_of_change(own, puzzle)
+      }
     }
 
     for puzzle, _ in own.scripts {
-      progress.merge(own, puzzle, edited.has(puzzle), list_changes.has(puzzle))
+      progress.merge(own, puzzle, changes.get(puzzle) else :nothing)
     }
 
     concat([json.pretty(json.encode(progress)), "\n"])
@@ -119,17 +123,10 @@ pub fn lacking(path: Path, own: Work) -> Set<Puzzle> {
   lacking
 }
 
-fn Progress.merge(edit self, own: Work, puzzle: Puzzle, is_edited: Bool, is_list_change: Bool) {
-  name = puzzle.name()
-  does_record_stand = @off_list.has(name) and not is_list_change
+fn Progress.merge(edit self, own: Work, puzzle: Puzzle, change: Change) {
+  does_record_stand = @off_list.has(puzzle.name()) and not change.overrules_record
   _ = @put_back(own, puzzle)
-  if is_edited and edit @stages.get(name) is some(saved) {
-    saved.current = own.scripts[puzzle].current
-  }
-
-  if is_list_change and edit @off_list.get(name) is some(is_off) {
-    is_off = own.off_list.has(puzzle)
-  }
+  @overrule(own, puzzle, change)
 
   // A record that stands keeps its own time. With hers, a backup's old x would look as new as her
   // later edit, and another copy could then restore it over that edit.
@@ -170,6 +167,17 @@ fn Progress.put_back_x(edit self, own: Work, puzzle: Puzzle) -> Bool {
     and @last_change(puzzle) <= own.last_change(puzzle)
   if is_lacking { @off_list[puzzle.name()] = true }
   is_lacking
+}
+
+// This only changes entries that are there. `put_back` has added any others that are needed.
+fn Progress.overrule(edit self, own: Work, puzzle: Puzzle, change: Change) {
+  if change.overrules_script and edit @stages.get(puzzle.name()) is some(saved) {
+    saved.current = own.scripts[puzzle].current
+  }
+
+  if change.overrules_record and edit @off_list.get(puzzle.name()) is some(is_off) {
+    is_off = own.off_list.has(puzzle)
+  }
 }
 
 fn Progress.keep_later_time(edit self, own: Work, puzzle: Puzzle) {

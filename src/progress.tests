@@ -55,7 +55,9 @@ fn load_stages(path: Path) -> List<Editor> {
 fn save_stage(index: Size, editor: Editor) {
   var own = App.new().scripts()
   own[originals[index]] = scripts_of(editor)
-  _ = save("demo.json", Work { scripts: own }, [originals[index]])
+  _ = save("demo.json", Work { scripts: own }, Map.of_pairs([
+    (originals[index], Change.stage_edited),
+  ]))
 }
 
 // What a copy of the program has if it only knows of the remix.
@@ -65,16 +67,11 @@ fn work_on_remix(scripts: Scripts, is_off: Bool = false) -> Work {
   own
 }
 
-// What she has done to the remix since that copy's last save.
-type Done = nothing | edited | taken_off_or_put_back
-
-fn save_remix(own: Work, done: Done) {
-  _ = match done {
-    :nothing => save("demo.json", own, [])
-    :edited => save("demo.json", own, [remix], Set.of([remix]))
-    :taken_off_or_put_back => save("demo.json", own, [], Set.of([remix]))
-  }
+fn save_remix(own: Work, change: Change) {
+  _ = save("demo.json", own, Map.of_pairs([(remix, change)]))
 }
+
+const remix_changes: List<Change> = [:nothing, :remix_edited, :taken_off_or_put_back]
 
 // Stages.
 
@@ -104,7 +101,7 @@ test "a stage that she hasn't edited keeps the file's script, and the better bes
   var scripts = App.new().scripts()
   scripts[originals[0]] = Scripts { current: ">.......", best: own }
   scripts[originals[1]] = scripts_of(Editor.new(stages[1].targets[0]))
-  _ = save("demo.json", Work { scripts }, [originals[1]])
+  _ = save("demo.json", Work { scripts }, Map.of_pairs([(originals[1], Change.stage_edited)]))
   expect scripts_of(load_stages("demo.json")[0])
     == Scripts { current: "<.......", best: "^......." }
 }
@@ -180,21 +177,21 @@ test "a save refuses just the files that a load does, and lowers no best score i
 // Remixes.
 
 test "a remix is saved under its name, apart from its stage" {
-  save_remix(work_on_remix(remix_scripts), :edited)
+  save_remix(work_on_remix(remix_scripts), :remix_edited)
   expect io.read_text("demo.json").contains(`"One Bad Apple #5"`)
   expect load("demo.json").scripts.into_list() == [(remix, remix_scripts)]
 }
 
 test "a remix keeps the script that was edited last, and the best one on its own list" {
   (in_file, own) = each(("...>>>>>", "^......."), ("^.......", "...>>>>>"))
-  (done, current) = each((Done.edited, "........"), (Done.nothing, "^......."))
-  save_remix(work_on_remix(Scripts { current: "^.......", best: in_file }), :edited)
-  save_remix(work_on_remix(Scripts { current: "........", best: own }), done)
+  (change, current) = each((Change.remix_edited, "........"), (Change.nothing, "^......."))
+  save_remix(work_on_remix(Scripts { current: "^.......", best: in_file }), :remix_edited)
+  save_remix(work_on_remix(Scripts { current: "........", best: own }), change)
   expect load("demo.json").scripts[remix] == Scripts { current, best: "...>>>>>" }
 }
 
 test "a remix that she hasn't worked on leaves no trace in the file, whatever she did to it" {
-  save_remix(work_on_remix(Scripts { current: "........", best: "........" }), each(Done.all))
+  save_remix(work_on_remix(Scripts { current: "........", best: "........" }), each(remix_changes))
   expect load("demo.json").scripts.is_empty() and not io.read_text("demo.json").contains("#")
 }
 
@@ -203,7 +200,7 @@ test "an entry that names no stage or remix is left alone" {
   entry = Scripts { current: "^", best: "?" }
   write_entries(name, entry)
   expect load("demo.json").scripts.is_empty()
-  save_remix(work_on_remix(remix_scripts), :edited)
+  save_remix(work_on_remix(remix_scripts), :remix_edited)
   expect decode(io.read("demo.json")).stages.get(name) == entry
 }
 
@@ -212,25 +209,25 @@ test "an entry that names no stage or remix is left alone" {
 test "a file from before remixes could be taken off has none off, and a save adds no list to it" {
   io.save("demo.json", file_before_x)
   expect load("demo.json").scripts.has(remix) and load("demo.json").off_list.is_empty()
-  save_remix(work_on_remix(Scripts { ..remix_scripts, current: ">......." }), :edited)
+  save_remix(work_on_remix(Scripts { ..remix_scripts, current: ">......." }), :remix_edited)
   expect not io.read_text("demo.json").contains("off_list")
 }
 
 test "a save only overrules what the file says of her list if she has changed that" {
   in_file: Bool? = each(none, some(true), some(false))
-  (is_off, done) = (each(true, false), each(Done.all))
+  (is_off, change) = (each(true, false), each(remix_changes))
   if in_file is not none { write_entries(remix.name(), is_off: in_file) }
   own = work_on_remix(remix_scripts, is_off)
-  save_remix(own, done)
+  save_remix(own, change)
   loaded = load("demo.json")
-  expect loaded.off_list.has(remix) == if done is :nothing { in_file else is_off } else { is_off }
+  expect loaded.off_list.has(remix) == if change is :nothing { in_file else is_off } else { is_off }
   expect loaded.scripts == own.scripts
 }
 
 test "a name that's off the list and names no remix is left alone" {
   io.save("demo.json", `{"off_list": {"Ninth Stage #5": true}}`)
   expect load("demo.json").off_list.is_empty()
-  save_remix(work_on_remix(remix_scripts), :edited)
+  save_remix(work_on_remix(remix_scripts), :remix_edited)
   expect decode(io.read("demo.json")).off_list.get("Ninth Stage #5") == true
 }
 
@@ -275,7 +272,7 @@ test "a file from before changes had times keeps its x, until an edit is saved" 
   own = load("demo.json")
   io.remove("demo.json")
   is_edited = each(true, false)
-  if is_edited { save_remix(work_on_remix(remix_scripts), :edited) }
+  if is_edited { save_remix(work_on_remix(remix_scripts), :remix_edited) }
   save_remix(own, :nothing)
   expect load("demo.json").off_list.has(remix) == not is_edited
 }
@@ -285,7 +282,7 @@ test "once a copy that knows of a later edit has saved over a backup, an old x i
   backup = io.read("demo.json")
   save_remix(Work { ..load("demo.json"), off_list: Set.of([remix]) }, :taken_off_or_put_back)
   with_x = load("demo.json")
-  save_remix(work_on_remix(Scripts { current: "...>>>>>", best: "...>>>>>" }), :edited)
+  save_remix(work_on_remix(Scripts { current: "...>>>>>", best: "...>>>>>" }), :remix_edited)
   with_edit = load("demo.json")
 
   io.save("demo.json", backup)
@@ -296,7 +293,7 @@ test "once a copy that knows of a later edit has saved over a backup, an old x i
 
 test "a backup's x keeps its own time, so it can't later be restored over a newer edit" {
   io.save("demo.json", file_before_times)
-  save_remix(work_on_remix(remix_scripts), :edited)
+  save_remix(work_on_remix(remix_scripts), :remix_edited)
   with_edit = load("demo.json")
 
   io.save("demo.json", file_before_times)
