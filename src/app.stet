@@ -3,7 +3,7 @@ import ./chooser { Chooser }
 import ./editor { Edit, Editor }
 import ./game { Layout }
 import ./progress { Change, Scripts }
-import ./puzzle { ListNumber, Puzzle, originals }
+import ./puzzle { RemixNumber, Puzzle, originals }
 import ./remix { Verdict }
 import ./replay { Replay }
 import ./stages { Stage, stages }
@@ -21,7 +21,7 @@ pub type App {
   // What the file held at the start. A remix only gets an editor when she opens it.
   pub readonly loaded: Frozen<Map<Puzzle, Scripts>>,
   // The remixes that she has taken off her list. They keep their scripts, so no work is lost.
-  pub readonly off_list: Frozen<Set<Puzzle>> = Frozen.of(Set()),
+  pub readonly taken_off: Frozen<Set<Puzzle>> = Frozen.of(Set()),
   unsaved: Unsaved = Unsaved.new(),
   // The one on screen, and its targets if it's a remix.
   pub readonly puzzle: Puzzle = Puzzle { stage: 0 },
@@ -68,16 +68,16 @@ pub type App {
 
   // A remix that's off her list stays off just until its script changes.
   claim every pub method {
-    every puzzle in old @off_list.value {
+    every puzzle in old @taken_off.value {
       is_changed = (old @editors).has(puzzle)
         and @editors[puzzle].replay.script != (old @editors)[puzzle].replay.script
-      if puzzle.remix is not none { @off_list.has(puzzle) == not is_changed }
+      if puzzle.remix is not none { @taken_off.has(puzzle) == not is_changed }
     }
   }
 
   // Nothing else takes one off.
-  claim every pub method except [take_off_list] {
-    every puzzle in @off_list.value { (old @off_list).has(puzzle) }
+  claim every pub method except [take_off] {
+    every puzzle in @taken_off.value { (old @taken_off).has(puzzle) }
   }
 
 pub fn App.new(take loaded: Map<Puzzle, Scripts> = Map()) -> App {
@@ -92,14 +92,19 @@ fn first_editor(layout: Layout, loaded: read Scripts?) -> Frozen<Editor> {
 }
 
 // Carries on from a file, at the first stage that isn't perfect yet.
-pub fn App.resume(take loaded: Map<Puzzle, Scripts>, take off_list: Set<Puzzle> = Set()) -> App {
+pub fn App.resume(take loaded: Map<Puzzle, Scripts>, take taken_off: Set<Puzzle> = Set()) -> App {
   app = App.new(loaded)
   unfinished = originals.first_where(puzzle => {
     stage = stages[puzzle.stage]
     stage.stars_for(app.editors[puzzle].best) < stage.targets.size
   })
 
-  App { ..app, off_list: Frozen.of(off_list), puzzle: unfinished else originals[0], has_file: true }
+  App {
+    ..app,
+    taken_off: Frozen.of(taken_off),
+    puzzle: unfinished else originals[0],
+    has_file: true,
+  }
 }
 
 // Her scripts as they are now, including those of the remixes that she hasn't opened.
@@ -111,28 +116,28 @@ pub fn App.scripts(self) -> Map<Puzzle, Scripts> {
 
 // The numbers of the remixes of the stage on screen that she has worked on and hasn't taken off her
 // list, in order.
-pub fn App.listed(self) -> List<ListNumber> {
+pub fn App.kept_remixes(self) -> List<RemixNumber> {
   @scripts()
     .filter_map((puzzle, scripts) => {
-      is_listed = puzzle.stage == @puzzle.stage and scripts.has_work() and not @off_list.has(puzzle)
-      if is_listed { puzzle.remix } else { none }
+      is_kept = puzzle.stage == @puzzle.stage and scripts.has_work() and not @taken_off.has(puzzle)
+      if is_kept { puzzle.remix } else { none }
     })
     .sorted()
 }
 
-// `list` is the number of a remix of the stage on screen.
-pub fn App.take_off_list(edit self, list: ListNumber) {
+// Takes a remix of the stage on screen off her list.
+pub fn App.take_off(edit self, number: RemixNumber) {
   // That remix goes off her list, and no other goes off or comes back.
   claim every other: Puzzle {
-    @off_list.has(other)
-      == ((old @off_list).has(other) or (other.stage == @puzzle.stage and other.remix == list))
+    @taken_off.has(other)
+      == ((old @taken_off).has(other) or (other.stage == @puzzle.stage and other.remix == number))
   }
 
   // Every script, best script, cursor and history is as it was, and so is what's on screen.
-  claim identical(self, App { ..old self, off_list: @off_list, unsaved: @unsaved })
+  claim identical(self, App { ..old self, taken_off: @taken_off, unsaved: @unsaved })
 
-  puzzle = Puzzle { stage: @puzzle.stage, remix: list }
-  @off_list.edit_value(off_list => _ = off_list.add(puzzle))
+  puzzle = Puzzle { stage: @puzzle.stage, remix: number }
+  @taken_off.edit_value(taken_off => _ = taken_off.add(puzzle))
   @unsaved.add_x(puzzle)
 }
 
@@ -253,8 +258,8 @@ fn App.edit_script(edit self, change: fn(edit Editor) -> Text) {
   @unsaved.add_edit(@puzzle, old_letters)
 
   // Changing a remix's script puts it back on her list.
-  if @puzzle.remix is not none and @off_list.has(@puzzle) {
-    @off_list.edit_value(off_list => _ = off_list.swap_remove(@puzzle))
+  if @puzzle.remix is not none and @taken_off.has(@puzzle) {
+    @taken_off.edit_value(taken_off => _ = taken_off.swap_remove(@puzzle))
   }
 }
 

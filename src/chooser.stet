@@ -1,10 +1,10 @@
 // The state of the box in which she chooses a remix.
-import ./puzzle { ListNumber, Puzzle, last_list }
+import ./puzzle { RemixNumber, Puzzle, last_remix_number }
 
-pub type Typed = Int where 0 <= it <= last_list
+pub type Typed = Int where 0 <= it <= last_remix_number
 
 // Why Enter or x did nothing, or else which remix x took off her list.
-pub type Reply = refusal(Text) | taken_off(ListNumber)
+pub type Reply = refusal(Text) | taken_off(RemixNumber)
 
 pub data Chooser {
   typed: Typed? = none,
@@ -22,13 +22,13 @@ pub fn Chooser.rub_out(edit self) {
   @typed = if @typed is some(number) and number >= 10 { number / 10 } else { none }
 }
 
-// In both of these, `listed` is in order. They stop at its ends.
-pub fn Chooser.pick_next(edit self, listed: [ListNumber]) {
-  last = listed.last() else return
-  @typed = listed.first_where(list => list > (@typed else 0)) else last
+// In both of these, `kept` is in order. They stop at its ends.
+pub fn Chooser.pick_next(edit self, kept: [RemixNumber]) {
+  last = kept.last() else return
+  @typed = kept.first_where(number => number > (@typed else 0)) else last
 }
 
-pub fn Chooser.pick_previous(edit self, listed: [ListNumber]) {
-  first = listed.first() else return
-  @typed = listed.last_where(list => list < (@typed else last_list + 1)) else first
+pub fn Chooser.pick_previous(edit self, kept: [RemixNumber]) {
+  first = kept.first() else return
+  @typed = kept.last_where(number => number < (@typed else last_remix_number + 1)) else first
 }

@@ -1,7 +1,7 @@
 import random
 import ./model
 import ./player { Player, down, end, escape, home, left, right, screen_after, script_after, up }
-import ./puzzle { ListNumber, Puzzle }
+import ./puzzle { RemixNumber, Puzzle }
 
 test "a joystick key sets the next frame and plays it" {
   expect script_after("adsw") == ("<>.^....", 4)
@@ -102,12 +102,12 @@ data PlainEditor {
   versions: List<(List<Stick>, Int)>,
   at: Size = 0,
   best: List<Stick>,
-  is_off_list: Bool = false,
+  is_taken_off: Bool = false,
 }
 
 fn PlainEditor.new(puzzle: Puzzle) -> PlainEditor {
   var layout = copy stages[puzzle.stage].layout
-  if puzzle.remix is some(list) { layout.seed = u64(list) }
+  if puzzle.remix is some(number) { layout.seed = u64(number) }
   idle = List.filled(stages[puzzle.stage].targets[0].script.size, Stick.center)
   PlainEditor { layout, versions: [(idle, 0)], best: idle }
 }
@@ -116,8 +116,8 @@ fn PlainEditor.score(self, script: [Stick]) -> Int {
   model.snapshots(@layout, script)[script.size].score
 }
 
-fn PlainEditor.is_listed(self) -> Bool {
-  not @is_off_list and (@versions[@at].0 + @best).any(stick => stick != :center)
+fn PlainEditor.is_kept(self) -> Bool {
+  not @is_taken_off and (@versions[@at].0 + @best).any(stick => stick != :center)
 }
 
 fn PlainEditor.move_to(edit self, cursor: Int) { @versions[@at].1 = cursor.clamp(0, @best.size) }
@@ -153,7 +153,7 @@ fn PlainEditor.press(edit self, key: Str) {
     else => @move_to(if key == left { cursor - 1 } else if key == home { 0 } else { script.size })
   }
 
-  if @versions[@at].0 != script { @is_off_list = false }
+  if @versions[@at].0 != script { @is_taken_off = false }
 }
 
 // Undo is here twice, so that runs of it are common.
@@ -194,10 +194,10 @@ test "the editing keys agree with a plain list of versions for each stage and re
       current = puzzle
       _ = plain.get_or_insert(current, PlainEditor.new(current))
     } else if rng.below(12) == 0 {
-      list = ListNumber([5, 9][rng.below(2)])
-      player.press_unseen("n{list}x{escape}")
-      if edit plain.get(Puzzle { ..current, remix: list }) is some(taken) and taken.is_listed() {
-        taken.is_off_list = true
+      number = RemixNumber([5, 9][rng.below(2)])
+      player.press_unseen("n{number}x{escape}")
+      if edit plain.get(Puzzle { ..current, remix: number }) is some(taken) and taken.is_kept() {
+        taken.is_taken_off = true
       }
     } else {
       key = some_keys[rng.below(some_keys.size)]
@@ -206,13 +206,13 @@ test "the editing keys agree with a plain list of versions for each stage and re
     }
 
     expect player.app.puzzle == current
-    listed = player.app.listed()
+    kept = player.app.kept_remixes()
     for puzzle, expected in plain {
       editor = player.app.editors[puzzle]
       expect (editor.replay.script, editor.cursor) == expected.versions[expected.at]
       expect editor.best.script == expected.best
-      if puzzle.stage == current.stage and puzzle.remix is some(list) {
-        expect listed.has(list) == expected.is_listed()
+      if puzzle.stage == current.stage and puzzle.remix is some(number) {
+        expect kept.has(number) == expected.is_kept()
       }
     }
   }

@@ -31,7 +31,7 @@ Progress is Json {
 // What a copy of the program loads from the file, and merges back into it.
 pub data Work {
   scripts: Map<Puzzle, Scripts>,
-  off_list: Set<Puzzle> = Set(),
+  taken_off: Set<Puzzle> = Set(),
   changed_at: Map<Puzzle, Moment> = Map(),
 }
 
@@ -86,7 +86,7 @@ pub fn load(path: Path) -> Work {
   })
 
   times = progress.changed_at.filter_map((name, time) => (try Puzzle.from_name(name), time))
-  Work { scripts: loaded, off_list: Set.of(off), changed_at: Map.of_pairs(times) }
+  Work { scripts: loaded, taken_off: Set.of(off), changed_at: Map.of_pairs(times) }
 }
 
 // Merges her work into the file, which may have been removed or replaced, or may be shared with
@@ -162,7 +162,7 @@ fn Progress.put_back_scripts(edit self, puzzle: Puzzle, own: Scripts) -> Bool {
 
 // The file lacks her x if it has no record of that, nor of a later edit.
 fn Progress.put_back_x(edit self, own: Work, puzzle: Puzzle) -> Bool {
-  is_lacking = own.off_list.has(puzzle)
+  is_lacking = own.taken_off.has(puzzle)
     and not @off_list.has(puzzle.name())
     and @last_change(puzzle) <= own.last_change(puzzle)
   if is_lacking { @off_list[puzzle.name()] = true }
@@ -176,7 +176,7 @@ fn Progress.overrule(edit self, own: Work, puzzle: Puzzle, change: Change) {
   }
 
   if change.overrules_record and edit @off_list.get(puzzle.name()) is some(is_off) {
-    is_off = own.off_list.has(puzzle)
+    is_off = own.taken_off.has(puzzle)
   }
 }
 

@@ -63,7 +63,7 @@ fn save_stage(index: Size, editor: Editor) {
 // What a copy of the program has if it only knows of the remix.
 fn work_on_remix(scripts: Scripts, is_off: Bool = false) -> Work {
   var own = Work { scripts: Map.of_pairs([(remix, scripts)]) }
-  if is_off { own.off_list.add(remix) }
+  if is_off { own.taken_off.add(remix) }
   own
 }
 
@@ -208,7 +208,7 @@ test "an entry that names no stage or remix is left alone" {
 
 test "a file from before remixes could be taken off has none off, and a save adds no list to it" {
   io.save("demo.json", file_before_x)
-  expect load("demo.json").scripts.has(remix) and load("demo.json").off_list.is_empty()
+  expect load("demo.json").scripts.has(remix) and load("demo.json").taken_off.is_empty()
   save_remix(work_on_remix(Scripts { ..remix_scripts, current: ">......." }), :remix_edited)
   expect not io.read_text("demo.json").contains("off_list")
 }
@@ -220,13 +220,14 @@ test "a save only overrules what the file says of her list if she has changed th
   own = work_on_remix(remix_scripts, is_off)
   save_remix(own, change)
   loaded = load("demo.json")
-  expect loaded.off_list.has(remix) == if change is :nothing { in_file else is_off } else { is_off }
+  expect loaded.taken_off.has(remix)
+    == if change is :nothing { in_file else is_off } else { is_off }
   expect loaded.scripts == own.scripts
 }
 
 test "a name that's off the list and names no remix is left alone" {
   io.save("demo.json", `{"off_list": {"Ninth Stage #5": true}}`)
-  expect load("demo.json").off_list.is_empty()
+  expect load("demo.json").taken_off.is_empty()
   save_remix(work_on_remix(remix_scripts), :remix_edited)
   expect decode(io.read("demo.json")).off_list.get("Ninth Stage #5") == true
 }
@@ -274,13 +275,13 @@ test "a file from before changes had times keeps its x, until an edit is saved" 
   is_edited = each(true, false)
   if is_edited { save_remix(work_on_remix(remix_scripts), :remix_edited) }
   save_remix(own, :nothing)
-  expect load("demo.json").off_list.has(remix) == not is_edited
+  expect load("demo.json").taken_off.has(remix) == not is_edited
 }
 
 test "once a copy that knows of a later edit has saved over a backup, an old x isn't restored" {
   write_entries(remix.name(), Scripts { current: "<.......", best: "<......." })
   backup = io.read("demo.json")
-  save_remix(Work { ..load("demo.json"), off_list: Set.of([remix]) }, :taken_off_or_put_back)
+  save_remix(Work { ..load("demo.json"), taken_off: Set.of([remix]) }, :taken_off_or_put_back)
   with_x = load("demo.json")
   save_remix(work_on_remix(Scripts { current: "...>>>>>", best: "...>>>>>" }), :remix_edited)
   with_edit = load("demo.json")
@@ -288,7 +289,7 @@ test "once a copy that knows of a later edit has saved over a backup, an old x i
   io.save("demo.json", backup)
   for own in [with_edit, with_x] { save_remix(own, :nothing) }
   loaded = load("demo.json")
-  expect loaded.scripts[remix] == remix_scripts and loaded.off_list.is_empty()
+  expect loaded.scripts[remix] == remix_scripts and loaded.taken_off.is_empty()
 }
 
 test "a backup's x keeps its own time, so it can't later be restored over a newer edit" {
@@ -299,9 +300,9 @@ test "a backup's x keeps its own time, so it can't later be restored over a newe
   io.save("demo.json", file_before_times)
   save_remix(with_edit, :nothing)
   with_x = load("demo.json")
-  expect with_x.off_list.has(remix)
+  expect with_x.taken_off.has(remix)
 
   io.remove("demo.json")
   for own in [with_edit, with_x] { save_remix(own, :nothing) }
-  expect load("demo.json").off_list.is_empty()
+  expect load("demo.json").taken_off.is_empty()
 }

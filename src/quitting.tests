@@ -7,7 +7,7 @@ import ./machine {
 }
 import ./player { perfect_early_bird_7 }
 import ./progress { Scripts }
-import ./puzzle { ListNumber }
+import ./puzzle { RemixNumber }
 import ./remix
 import ./saved_file { SavedFile }
 
@@ -212,25 +212,25 @@ test "work that's put back is printed too, if it can't be synced" {
 // The last test tries every mishap with the file. One session has a remix for each thing that she
 // could have done, before and after it.
 
-type Start = untouched | listed | off_list
+type Start = untouched | kept | taken_off
 type Visit = stay_away | look | hop
 type Mishap = nothing | removed | emptied | overwritten | backup_restored
 
-data History { list: ListNumber, start: Start, is_in_backup: Bool, early: Visit, late: Visit }
+data History { number: RemixNumber, start: Start, is_in_backup: Bool, early: Visit, late: Visit }
 
 const first_script = "...>>>>>"
 
 fn every_history(late_visits: [Visit]) -> List<History> {
-  var fair = List<ListNumber>
+  var fair = List<RemixNumber>
     .filled_by(200, index => index + 1)
-    .filter(list => remix.judge(0, list) is :fair(_))
+    .filter(number => remix.judge(0, number) is :fair(_))
   var histories = List<History>()
   for start in Start.all {
     for is_in_backup in [false, true] {
       if is_in_backup and start is :untouched { continue }
       for early in Visit.all {
         for late in late_visits {
-          histories.push(History { list: fair.remove(0), start, is_in_backup, early, late })
+          histories.push(History { number: fair.remove(0), start, is_in_backup, early, late })
         }
       }
     }
@@ -239,7 +239,7 @@ fn every_history(late_visits: [Visit]) -> List<History> {
   histories
 }
 
-fn History.name(self) -> Text { "One Bad Apple #{@list}" }
+fn History.name(self) -> Text { "One Bad Apple #{@number}" }
 
 fn History.hops(self) -> Size { [@early, @late].count(visit => visit is :hop) }
 
@@ -251,20 +251,20 @@ fn History.last_script(self) -> Text {
 fn file_with(histories: [History]) -> List<u8> {
   var file = SavedFile {}
   for history in histories.filter(history => history.start is not :untouched) {
-    :fair(stage) = remix.judge(0, history.list) else panic("it's unfair")
+    :fair(stage) = remix.judge(0, history.number) else panic("it's unfair")
     file.stages[history.name()] = Scripts {
       current: first_script,
       best: stage.targets[2].letters(),
     }
 
-    if history.start is :off_list { file.off_list[history.name()] = true }
+    if history.start is :taken_off { file.off_list[history.name()] = true }
   }
 
   json.encode(file).bytes
 }
 
-fn visit(process: HostProcess, list: ListNumber, kind: Visit) {
-  if kind is not :stay_away { process.type_text("n{list}\r") }
+fn visit(process: HostProcess, number: RemixNumber, kind: Visit) {
+  if kind is not :stay_away { process.type_text("n{number}\r") }
   if kind is :hop { process.type_text("w") }
 }
 
@@ -283,14 +283,14 @@ fn Mishap.strike(self, histories: [History]) {
 fn expect_kept(history: History, mishap: Mishap, file: SavedFile, lines: [Text]) {
   // A backup's script stands, unless she edits it afterwards.
   is_overruled = mishap is :backup_restored and history.is_in_backup and history.late is not :hop
-  kept = if is_overruled { first_script } else { history.last_script() }
+  script = if is_overruled { first_script } else { history.last_script() }
   own_lines = lines.filter(line => line.starts_with("{history.name()}: "))
-  if kept == "........" or file.stages.get(history.name())?.current == kept {
+  if script == "........" or file.stages.get(history.name())?.current == script {
     expect own_lines.is_empty()
   } else {
     expect own_lines.size == 1 and own_lines[0].contains(": script {history.last_script()}  best ")
     expect own_lines[0].ends_with("(off your list)")
-      == (history.start is :off_list and history.hops() == 0)
+      == (history.start is :taken_off and history.hops() == 0)
   }
 }
 
@@ -301,11 +301,11 @@ test "each remix that she has worked on ends up in the file, or is printed once"
   histories = every_history(if each(false, true) { [:stay_away, :hop] } else { [:stay_away] })
   on_machine(files: [("demo.json", file_with(histories))], () => {
     process = resume()
-    for history in histories { visit(process, history.list, history.early) }
+    for history in histories { visit(process, history.number, history.early) }
     scenarios.wait(2s)
     mishap.strike(histories)
     if is_disk_full { scenarios.set_disk_fault(:full, optional: true) }
-    for history in histories { visit(process, history.list, history.late) }
+    for history in histories { visit(process, history.number, history.late) }
     scenarios.wait(100ms)  // A signal would overtake her keys.
     ending.send(process)
 

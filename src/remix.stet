@@ -1,6 +1,6 @@
 // Finds a remix's targets, and says whether it's fair.
 import ./game { Layout }
-import ./puzzle { ListNumber, Puzzle }
+import ./puzzle { RemixNumber, Puzzle }
 import ./replay { Replay }
 import ./search { Ending, Search }
 import ./stages { Stage }
@@ -19,8 +19,8 @@ pub fn Unfair.reason(self) -> Text {
 pub type Verdict = fair(Frozen<Stage>) | unfair(Unfair)
 
 // This tries every script, which takes about a third of a second on the last stage.
-pub fn judge(stage: Size, list: ListNumber) -> Verdict uses nothing {
-  puzzle = Puzzle { stage, remix: list }
+pub fn judge(stage: Size, number: RemixNumber) -> Verdict uses nothing {
+  puzzle = Puzzle { stage, remix: number }
   hint = "This is a remix, on another list. Press {stage + 1} to go back to the original stage."
   verdict_on(with_targets(puzzle.name(), hint, puzzle.layout()))
 }

@@ -2,15 +2,16 @@ import ./model
 import ./plain_search { endings_that_reach }
 import ./stages { stages }
 
-fn fair(stage: Size, list: ListNumber) -> Stage {
-  :fair(remix) = judge(stage, list) else panic("it's unfair")
+fn fair(stage: Size, number: RemixNumber) -> Stage {
+  :fair(remix) = judge(stage, number) else panic("it's unfair")
   remix.value
 }
 
 fn targets_of(remix: Stage) -> List<Int> { remix.targets.map(target => target.score()) }
 
-fn ending_of(stage: Size, list: ListNumber, letters: Str) -> (Int, Bool) {
-  run = Replay.from_letters(Puzzle { stage, remix: list }.layout(), letters) else panic("no script")
+fn ending_of(stage: Size, number: RemixNumber, letters: Str) -> (Int, Bool) {
+  run = Replay.from_letters(Puzzle { stage, remix: number }.layout(), letters)
+    else panic("no script")
   (run.score(), run.last_world().is_flawless)
 }
 
@@ -53,8 +54,8 @@ test "a remix is unfair if a flawed script beats every flawless one" {
 }
 
 // Works from the rules' words, with the plain search.
-fn expect_plain_verdict(stage: Size, list: ListNumber) {
-  layout = Layout { ..stages[stage].layout, seed: u64(list) }
+fn expect_plain_verdict(stage: Size, number: RemixNumber) {
+  layout = Layout { ..stages[stage].layout, seed: u64(number) }
   endings = endings_that_reach(layout, Int.min_value())
   scores = endings.map(world => world.score)
   top = scores.max() else panic("no ending")
@@ -73,19 +74,22 @@ fn expect_plain_verdict(stage: Size, list: ListNumber) {
   if Set.of(targets).size < 3 { reasons.push(:shared_target(targets[1])) }
   if targets.any(target => resting >= target) { reasons.push(:star_for_resting(resting)) }
 
-  match judge(stage, list) {
+  match judge(stage, number) {
     :unfair(reason) => expect reasons.first() == reason
     :fair(remix) => expect reasons.is_empty() and targets_of(remix.value) == targets
   }
 }
 
 test "the first stage's first 300 remixes are judged as the rules say" {
-  for list in 1..=300 { expect_plain_verdict(0, list) }
+  for number in 1..=300 { expect_plain_verdict(0, number) }
 }
 
-test "any remix of the first five stages is judged as the rules say" (stage: u8, list: ListNumber) {
+test "any remix of the first five stages is judged as the rules say" (
+  stage: u8,
+  number: RemixNumber,
+) {
   set_time_limit(120s)
-  expect_plain_verdict(stage % 5, list)
+  expect_plain_verdict(stage % 5, number)
 }
 
 test "no script beats a long remix's top target, and no flawed one equals it" {

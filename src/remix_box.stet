@@ -4,14 +4,14 @@ import extra/tui { Event }
 import ./app { App }
 import ./chooser { Chooser }
 import ./look
-import ./puzzle { ListNumber, Puzzle, last_list }
+import ./puzzle { RemixNumber, Puzzle, last_remix_number }
 import ./remix
 import ./stages { stages }
 
 // The screen stands still during a search, so this leaves it time to say why first.
 const search_delay = 10ms
 
-const list_rows = 7
+const max_rows = 7
 
 pub fn awaited(app: App) -> Puzzle? {
   if app.dialog is some(:remix_box(chooser)) { chooser.awaited } else { none }
@@ -38,13 +38,13 @@ fn press(edit app: App, take chooser: Chooser, event: Event) {
   claim if event is not :key(:enter, _) { app.puzzle == (old app).puzzle }
 
   // No key in the box puts a remix back, and only x takes one off: the one whose number is there.
-  claim every puzzle in (old app).off_list.value { app.off_list.has(puzzle) }
-  claim every puzzle in app.off_list.value {
-    (old app).off_list.has(puzzle)
+  claim every puzzle in (old app).taken_off.value { app.taken_off.has(puzzle) }
+  claim every puzzle in app.taken_off.value {
+    (old app).taken_off.has(puzzle)
       or (event is :key(:char('x'), _)
         and puzzle.stage == app.puzzle.stage
-        and puzzle.remix is some(list)
-        and (old chooser).typed == list)
+        and puzzle.remix is some(number)
+        and (old chooser).typed == number)
   }
 
   match event {
@@ -55,8 +55,8 @@ fn press(edit app: App, take chooser: Chooser, event: Event) {
       chooser.type_digit(digit)
     }
     :key(:backspace, :plain) | :key(:char('h'), :ctrl) => chooser.rub_out()
-    :key(:up, :plain) => chooser.pick_previous(app.listed())
-    :key(:down, :plain) => chooser.pick_next(app.listed())
+    :key(:up, :plain) => chooser.pick_previous(app.kept_remixes())
+    :key(:down, :plain) => chooser.pick_next(app.kept_remixes())
     :key(:enter, :plain) => return answer(edit app, chooser.typed)
     :key(:escape, :plain) => {
       app.dialog = none
@@ -68,24 +68,25 @@ fn press(edit app: App, take chooser: Chooser, event: Event) {
   app.dialog = :remix_box(chooser)
 }
 
-fn take_off(edit app: App, number: chooser.Typed) -> chooser.Reply {
-  list = app.listed().first_where(listed => listed == number)
-    else return :refusal("#{number} isn't on your list.")
-  app.take_off_list(list)
-  :taken_off(list)
+fn take_off(edit app: App, typed: chooser.Typed) -> chooser.Reply {
+  number = app.kept_remixes().first_where(kept => kept == typed)
+    else return :refusal("#{typed} isn't on your list.")
+  app.take_off(number)
+  :taken_off(number)
 }
 
 fn judge(edit app: App, puzzle: Puzzle) {
   some(:remix_box(chooser)) = app.dialog else panic("the box is closed")
-  list = puzzle.remix else panic("that isn't a remix")
-  app.verdicts[puzzle] = remix.judge(puzzle.stage, list)
+  number = puzzle.remix else panic("that isn't a remix")
+  app.verdicts[puzzle] = remix.judge(puzzle.stage, number)
   answer(edit app, chooser.typed)
 }
 
 // Opens the remix that she asked for, refuses it, or leaves the box waiting for a verdict.
 fn answer(edit app: App, typed: chooser.Typed?) {
-  list = if typed is some(number) {
-    ListNumber.of(number) else return refuse(edit app, "Lists are numbered from 1 to {last_list}.")
+  number = if typed is some(digits) {
+    RemixNumber.of(digits)
+      else return refuse(edit app, "Lists are numbered from 1 to {last_remix_number}.")
   } else {
     next_candidate(app) else return refuse(
       edit app,
@@ -93,10 +94,10 @@ fn answer(edit app: App, typed: chooser.Typed?) {
     )
   }
 
-  puzzle = Puzzle { stage: app.puzzle.stage, remix: list }
+  puzzle = Puzzle { stage: app.puzzle.stage, remix: number }
   match app.verdicts.get(puzzle) {
     none => app.dialog = :remix_box(Chooser { typed, awaited: puzzle })
-    some(:unfair(unfair)) => refuse(edit app, "#{list} is unfair: {unfair.reason()}.")
+    some(:unfair(unfair)) => refuse(edit app, "#{number} is unfair: {unfair.reason()}.")
     some(:fair(stage)) => {
       app.open_remix(puzzle, stage)
       app.dialog = none
@@ -105,11 +106,11 @@ fn answer(edit app: App, typed: chooser.Typed?) {
 }
 
 // The next remix that isn't on her list, and that isn't known to be unfair.
-fn next_candidate(app: App) -> ListNumber? {
-  listed = Set.of(app.listed())
-  for list in (app.puzzle.remix else 0) + 1..=last_list {
-    verdict = app.verdicts.get(Puzzle { stage: app.puzzle.stage, remix: list })
-    if not listed.has(list) and verdict is not some(:unfair(_)) { return list }
+fn next_candidate(app: App) -> RemixNumber? {
+  kept = Set.of(app.kept_remixes())
+  for number in (app.puzzle.remix else 0) + 1..=last_remix_number {
+    verdict = app.verdicts.get(Puzzle { stage: app.puzzle.stage, remix: number })
+    if not kept.has(number) and verdict is not some(:unfair(_)) { return number }
   }
 
   none
@@ -131,36 +132,36 @@ pub fn show(app: App, chooser: Chooser) {
       )
       match chooser.reply {
         some(:refusal(refusal)) => ui.text(refusal, style: look.bad)
-        some(:taken_off(list)) => ui.text("#{list} is off your list.", style: look.good)
+        some(:taken_off(number)) => ui.text("#{number} is off your list.", style: look.good)
         none => {}
       }
 
       ui.text("""
-        Type a number from 1 to {last_list} and press Enter, or just press Enter
+        Type a number from 1 to {last_remix_number} and press Enter, or just press Enter
         for the next fair remix that isn't on your list. Esc closes this.
         """)
-      show_listed(app, chooser.typed)
+      show_kept(app, chooser.typed)
     })
   })
 }
 
 // A long list shows the part that's around the number in the box.
-fn show_listed(app: App, typed: chooser.Typed?) {
-  lists = app.listed()
-  if lists.is_empty() { return }
+fn show_kept(app: App, typed: chooser.Typed?) {
+  kept = app.kept_remixes()
+  if kept.is_empty() { return }
 
-  middle = lists.count(list => list < (typed else 0))
-  first = (middle - list_rows / 2).clamp(0, max(lists.size - list_rows, 0))
+  middle = kept.count(number => number < (typed else 0))
+  first = (middle - max_rows / 2).clamp(0, max(kept.size - max_rows, 0))
   ui.column(() => {
     ui.label(
-      "Your list has {lists.size.with_noun("remix", "remixes")} of this stage. ↑ and ↓ pick one.",
+      "Your list has {kept.size.with_noun("remix", "remixes")} of this stage. ↑ and ↓ pick one.",
       style: look.faint,
     )
     ui.label("x takes it off this list, until you next change its script.", style: look.faint)
-    for list in lists[first..].first_items(list_rows) {
-      best = app.best_score(Puzzle { stage: app.puzzle.stage, remix: list })
-      row = "{"#{list}".pad_end(8)}best {best}"
-      if list == typed { ui.label("▸ {row}", style: look.gold) } else { ui.label("  {row}") }
+    for number in kept[first..].first_items(max_rows) {
+      best = app.best_score(Puzzle { stage: app.puzzle.stage, remix: number })
+      row = "{"#{number}".pad_end(8)}best {best}"
+      if number == typed { ui.label("▸ {row}", style: look.gold) } else { ui.label("  {row}") }
     }
   })
 }

@@ -190,9 +190,9 @@ test "the box lists this stage's remixes that she has worked on, in order, with 
 }
 
 // A player whose file has these remixes of the first stage, each with a hop.
-fn player_with(lists: [ListNumber]) -> Player {
+fn player_with(numbers: [RemixNumber]) -> Player {
   scripts = Scripts { current: "^.......", best: "^......." }
-  app = App.resume(Map.of(lists, list => (Puzzle { stage: 0, remix: list }, scripts)))
+  app = App.resume(Map.of(numbers, number => (Puzzle { stage: 0, remix: number }, scripts)))
   Player { ..Player.new(), app }
 }
 
@@ -212,14 +212,14 @@ test "Up and Down start from the number in the box, and stop at the ends" {
 }
 
 test "Up and Down reach every remix of a long list, which scrolls to show it" {
-  lists = List<ListNumber>.filled_by(120, index => 7 * (index + 1))
-  (key, order) = each((down, lists), (up, lists.reversed()))
-  var player = player_with(lists.reversed())
+  numbers = List<RemixNumber>.filled_by(120, index => 7 * (index + 1))
+  (key, order) = each((down, numbers), (up, numbers.reversed()))
+  var player = player_with(numbers.reversed())
   _ = player.press("n0\r")
-  for list in order {
+  for number in order {
     shown = player.press(key)
-    expect shown.contains("List number: {list}_") and shown.contains("▸ #{list} ")
-    expect box_rows(shown).size == list_rows and shown.contains("120 remixes")
+    expect shown.contains("List number: {number}_") and shown.contains("▸ #{number} ")
+    expect box_rows(shown).size == max_rows and shown.contains("120 remixes")
   }
 }
 
@@ -227,7 +227,7 @@ test "a remix from the file opens with its scripts, and one that's unfair is ref
   var player = player_with([2, 5])
   expect player.enter("n{down}\r").contains("#2 is unfair")
   expect player.enter("{up}\r").contains("stick ^....... ") and player.app.puzzle.remix == 5
-  expect player.app.listed() == [2, 5]
+  expect player.app.kept_remixes() == [2, 5]
 }
 
 // Works on three remixes of the third stage, and goes back to that stage.
@@ -316,10 +316,10 @@ test "the box names x just when it lists something, and fits the screen at its f
   var player = player_with([5])
   expect player.press("n").contains("x takes") and not player.press("5x").contains("x takes")
 
-  player = player_with(List<ListNumber>.filled_by(20, index => index + 1))
+  player = player_with(List<RemixNumber>.filled_by(20, index => index + 1))
   shown = player.enter(each("n9x", "n99999x", "n3\r"))
   expect shown.contains("x takes it off this list, until you next change its script.")
-  expect box_rows(shown).size == list_rows and shown.contains("Remix One Bad Apple")
+  expect box_rows(shown).size == max_rows and shown.contains("Remix One Bad Apple")
   expect shown.contains("THE PERFECT ATTRACT MODE") and shown.contains("q quit")
 }
 
@@ -334,25 +334,25 @@ test "the box counts her list, and doesn't call that what she has worked on" {
   }
 }
 
-type Standing = untouched | on_list | taken_off
+type Standing = untouched | kept | taken_off
 
 test "what the box says of her list and of Enter is true, whichever remixes are on it" {
-  var player = Player.new(), on_list = List<Int>()
+  var player = Player.new(), kept = List<Int>()
   fair = [5, 9, 13, 14]
-  for list in fair[..3] {
+  for number in fair[..3] {
     standing = each(Standing.all)
-    if standing is not :untouched { _ = player.enter("n{list}\rw1") }
-    if standing is :taken_off { _ = player.press("n{list}x{escape}") }
-    if standing is :on_list { on_list.push(list) }
+    if standing is not :untouched { _ = player.enter("n{number}\rw1") }
+    if standing is :taken_off { _ = player.press("n{number}x{escape}") }
+    if standing is :kept { kept.push(number) }
   }
 
   shown = player.press("n")
   count = shown.cut_text("Your list has ").1?.words().first()?.to_int()
-  expect count == if on_list.is_empty() { none } else { some(on_list.size) }
-  expect box_rows(shown).size == on_list.size
+  expect count == if kept.is_empty() { none } else { some(kept.size) }
+  expect box_rows(shown).size == kept.size
 
   expect shown.contains("the next fair remix that isn't on your list")
   _ = player.enter("\r")
   expect player.app.puzzle.remix is some(opened)
-    and fair.first_where(list => not on_list.has(list)) == opened
+    and fair.first_where(number => not kept.has(number)) == opened
 }

@@ -15,8 +15,8 @@ pub type Saver {
 
 // Carries on from the file, which may be missing.
 pub fn Saver.open(path: Path) -> (App, Saver) {
-  Work { scripts, off_list, changed_at } = progress.load(path)
-  (App.resume(scripts, off_list), Saver { path, changed_at: Frozen.of(changed_at) })
+  Work { scripts, taken_off, changed_at } = progress.load(path)
+  (App.resume(scripts, taken_off), Saver { path, changed_at: Frozen.of(changed_at) })
 }
 
 // The view calls this. She can play on after a failure, and the save is tried again.
@@ -53,14 +53,14 @@ fn Saver.save(edit self, edit app: App) {
 }
 
 fn Saver.work(self, app: App) -> Work {
-  Work { scripts: app.scripts(), off_list: app.off_list.value, changed_at: @changed_at.value }
+  Work { scripts: app.scripts(), taken_off: app.taken_off.value, changed_at: @changed_at.value }
 }
 
 // These are in the letters that she can type back in.
 fn print_scripts(work: Work, puzzles: Set<Puzzle>) {
   for puzzle in puzzles.keys().sorted_by(puzzle => (puzzle.stage, puzzle.remix else 0)) {
     scripts = work.scripts[puzzle]
-    mark = if work.off_list.has(puzzle) { "  (off your list)" } else { "" }
+    mark = if work.taken_off.has(puzzle) { "  (off your list)" } else { "" }
     Console.print("{puzzle.name()}: script {scripts.current}  best {scripts.best}{mark}")
   }
 }

@@ -3,15 +3,15 @@ import io
 import random
 import system { FakeDisk }
 import tasks
-import ./puzzle { ListNumber }
+import ./puzzle { RemixNumber }
 import ./remix
 
 with Fs, Disk, FileInfo, FileControl = FakeDisk.new()
 
 // Opens a remix of the first stage.
-fn open_remix(edit app: App, list: ListNumber) {
-  :fair(stage) = remix.judge(0, list) else panic("it's unfair")
-  app.open_remix(Puzzle { stage: 0, remix: list }, stage)
+fn open_remix(edit app: App, number: RemixNumber) {
+  :fair(stage) = remix.judge(0, number) else panic("it's unfair")
+  app.open_remix(Puzzle { stage: 0, remix: number }, stage)
 }
 
 // One copy of the program.
@@ -41,14 +41,14 @@ test "after a save, the file has every script, whatever came before" (seed: u64)
       }
       :undo => app.undo()
       :other_stage => app.choose_stage(rng.below(2))
-      :remix => open_remix(edit app, ListNumber([5, 9][rng.below(2)]))
-      :take_off => if app.listed().first() is some(list) { app.take_off_list(list) }
+      :remix => open_remix(edit app, RemixNumber([5, 9][rng.below(2)]))
+      :take_off => if app.kept_remixes().first() is some(number) { app.take_off(number) }
       :save => {
         saver.save_at_end(edit app)
         loaded = progress.load("demo.json")
         expect loaded.scripts.filter((_, scripts) => scripts.has_work())
           == app.scripts().filter((_, scripts) => scripts.has_work())
-        expect loaded.off_list == app.off_list.value
+        expect loaded.taken_off == app.taken_off.value
       }
       :save_on_failing_disk => {
         app.apply(:set(:right))
@@ -130,8 +130,8 @@ fn Model.take_turn(edit self, edit running: RunningCopy, kind: Turn, turn: Int) 
       @edits[script_for(turn)] = turn
       (@last_edit, running.known_x, @x_in_file) = (turn, none, none)
     }
-    :take_off => if running.app.listed() == [5] {
-      running.app.take_off_list(5)
+    :take_off => if running.app.kept_remixes() == [5] {
+      running.app.take_off(5)
       (@last_x, running.known_x, @x_in_file) = (turn, turn, turn)
     }
     :edit_stage => {
@@ -154,7 +154,7 @@ test "an x never hides a later edit, and is restored if there has been none" (se
 
     file = progress.load("demo.json")
     script = file.scripts.get(shared_remix)?.current else continue
-    is_off = file.off_list.has(shared_remix)
+    is_off = file.taken_off.has(shared_remix)
     if is_off and model.x_in_file is none { model.x_in_file = running.known_x }
 
     if model.edits[script] > model.last_x { expect not is_off }
