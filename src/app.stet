@@ -1,10 +1,10 @@
 // The state of the interface, and what the player can do to it.
-import ./chooser { Chooser }
 import ./editor { Edit, Editor }
 import ./game { Layout }
 import ./progress { Change, Scripts }
 import ./puzzle { RemixNumber, Puzzle, originals }
 import ./remix { Verdict }
+import ./remix_box { RemixBox }
 import ./replay { Replay }
 import ./stages { Stage, stages }
 import ./unsaved { Unsaved }
@@ -12,7 +12,7 @@ import ./unsaved { Unsaved }
 // A target's recorded run, which she can step through but not change.
 pub data Screening { star: Size, viewer: Editor }
 
-pub type Dialog = help | remix_box(Chooser)
+pub type Dialog = help | remix_box(RemixBox)
 
 pub type App {
   // One for each stage, and one for each remix that she has opened. The whole App is copied at

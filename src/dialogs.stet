@@ -2,16 +2,16 @@
 import extra/term_ui as ui
 import extra/tui
 import ./app { App }
+import ./box_view
 import ./game
 import ./look
-import ./remix_box
 
 pub fn show(edit app: App) {
   if app.is_asking_to_quit { return show_quit_warning(edit app) }
   dialog = app.dialog else return
   match dialog {
     :help => show_help(edit app)
-    :remix_box(chooser) => remix_box.show(app, chooser)
+    :remix_box(box) => box_view.show(app, box)
   }
 }
 

@@ -2,10 +2,11 @@
 import extra/term_ui as ui
 import extra/tui { Key, Mods }
 import ./app { App }
-import ./chooser { Chooser }
+import ./box_keys
+import ./box_search
 import ./dialogs
 import ./game { Stick }
-import ./remix_box
+import ./remix_box { RemixBox }
 import ./stages { stages }
 
 const frame_time = 200ms
@@ -27,11 +28,12 @@ fn is_pressed(edit app: App, key: Key, mods: Mods = :plain) -> Bool {
 
 pub fn handle(edit app: App) {
   if app.is_asking_to_quit { return }
-  remix_box.handle(edit app)
+  box_keys.handle(edit app)
+  box_search.continue_on_timer(edit app)
   handle_playback(edit app)
   handle_moves(edit app)
   handle_edits(edit app)
-  if is_pressed(edit app, :char('n')) { app.dialog = :remix_box(Chooser {}) }
+  if is_pressed(edit app, :char('n')) { app.dialog = :remix_box(RemixBox {}) }
   if is_pressed(edit app, :char('?')) { app.dialog = :help }
   handle_quit(edit app)
 }

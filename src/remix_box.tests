@@ -1,3 +1,4 @@
+import ./app { App }
 import ./player {
   Player, box_rows, down, end, escape, home, left, perfect_early_bird_7, right, screen_after, up,
 }
@@ -219,7 +220,7 @@ test "Up and Down reach every remix of a long list, which scrolls to show it" {
   for number in order {
     shown = player.press(key)
     expect shown.contains("List number: {number}_") and shown.contains("▸ #{number} ")
-    expect box_rows(shown).size == max_rows and shown.contains("120 remixes")
+    expect box_rows(shown).size == 7 and shown.contains("120 remixes")
   }
 }
 
@@ -319,7 +320,7 @@ test "the box names x just when it lists something, and fits the screen at its f
   player = player_with(List<RemixNumber>.filled_by(20, index => index + 1))
   shown = player.enter(each("n9x", "n99999x", "n3\r"))
   expect shown.contains("x takes it off this list, until you next change its script.")
-  expect box_rows(shown).size == max_rows and shown.contains("Remix One Bad Apple")
+  expect box_rows(shown).size == 7 and shown.contains("Remix One Bad Apple")
   expect shown.contains("THE PERFECT ATTRACT MODE") and shown.contains("q quit")
 }
 

@@ -2,6 +2,7 @@
 import extra/term_ui as ui
 import extra/tui { Frame, Style }
 import ./app { App }
+import ./box_search
 import ./cabinet
 import ./commentary
 import ./dialogs
@@ -9,7 +10,6 @@ import ./keys
 import ./look
 import ./number_list
 import ./puzzle { originals }
-import ./remix_box
 import ./scoreboard
 import ./stages { stages }
 import ./timeline
@@ -106,7 +106,7 @@ fn draw_header(edit frame: Frame, app: App) {
 
 fn status(app: App) -> Text {
   editor = app.shown()
-  if remix_box.awaited(app) is some(puzzle) {
+  if box_search.awaited(app) is some(puzzle) {
     return "Wait, working out the targets of {puzzle.name()}…"
   }
 

@@ -136,7 +136,7 @@ test "the hint gives way to the stars of the recorded run that she's watching" {
 }
 
 // The remix box takes every key itself, so the session can't list the ones that it uses.
-const box_keys: List<tui.Key> = [
+const keys_in_box: List<tui.Key> = [
   :enter,
   :escape,
   :char('0'),
@@ -155,7 +155,7 @@ test "no key lowers a best score, and only undo, redo and b change earlier frame
   _ = player.press("")
   for choice in choices {
     events = if player.app.dialog is some(:remix_box(_)) {
-      box_keys.map(key => tui.Event.key(key, :plain))
+      keys_in_box.map(key => tui.Event.key(key, :plain))
     } else {
       player.session.active_events().filter(event => event != :key(:char('q'), :plain))
     }
