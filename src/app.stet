@@ -23,11 +23,10 @@ pub type App {
   // The remixes that she has taken off her list. They keep their scripts, so no work is lost.
   pub readonly taken_off: Frozen<Set<Puzzle>> = Frozen.of(Set()),
   unsaved: Unsaved = Unsaved.new(),
-  // The one on screen, and its targets if it's a remix.
+  // The one on screen.
   pub readonly puzzle: Puzzle = Puzzle { stage: 0 },
-  remix_stage: Frozen<Stage>? = none,
-  // Every remix that has been judged, so that none is searched twice.
-  pub verdicts: Map<Puzzle, Verdict> = Map(),
+  // Every remix that has been judged, so that none is searched twice. A fair one has its targets.
+  pub readonly verdicts: Map<Puzzle, Verdict> = Map(),
   pub readonly screening: Screening? = none,
   pub is_playing: Bool = false,
   pub dialog: Dialog? = none,
@@ -160,7 +159,7 @@ pub fn App.mark_save_failed(edit self) { @unsaved.add_failure(@unsaved_changes()
 // The methods that edit an App don't call this, since their proofs would then have to work through
 // every recorded run, which takes minutes and fails.
 pub fn App.stage(self) -> read Stage {
-  if @remix_stage is some(stage) { stage.value } else { stages[@puzzle.stage] }
+  if @verdicts.get(@puzzle) is some(:fair(stage)) { stage.value } else { stages[@puzzle.stage] }
 }
 
 // The editor of her own script, which a recorded run may be hiding.
@@ -175,23 +174,25 @@ pub fn App.choose_stage(edit self, index: Size) {
   claim @editors == old @editors
 
   @puzzle = Puzzle { stage: index }
-  @remix_stage = none
   @screening = none
 }
 
-// `stage` is the one from this remix's verdict.
-pub fn App.open_remix(edit self, puzzle: Puzzle, stage: Frozen<Stage>) {
+pub fn App.add_verdict(edit self, puzzle: Puzzle, take verdict: Verdict) {
+  @verdicts[puzzle] = verdict
+}
+
+pub fn App.open_remix(edit self, puzzle: Puzzle) {
   claim @puzzle == puzzle and @screening is none
 
   // Every script, best script, cursor and history stays as she left it, including this remix's.
   claim every opened, earlier in old @editors { @editors[opened] == earlier }
 
+  some(:fair(stage)) = @verdicts.get(puzzle) else panic("that remix wasn't judged fair")
   if not @editors.has(puzzle) {
     @editors[puzzle] = first_editor(stage.layout, @loaded.get(puzzle))
   }
 
   @puzzle = puzzle
-  @remix_stage = stage
   @screening = none
 }
 

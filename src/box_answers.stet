@@ -19,8 +19,8 @@ pub fn enter(edit app: App, typed: Typed?) {
   match app.verdicts.get(puzzle) {
     none => app.dialog = :remix_box(RemixBox { typed, awaited: puzzle })
     some(:unfair(unfair)) => refuse(edit app, "#{number} is unfair: {unfair.reason()}.")
-    some(:fair(stage)) => {
-      app.open_remix(puzzle, stage)
+    some(:fair(_)) => {
+      app.open_remix(puzzle)
       app.dialog = none
     }
   }

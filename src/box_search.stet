@@ -27,6 +27,6 @@ fn search_awaited(edit app: App) {
   some(:remix_box(box)) = app.dialog else panic("the box is closed")
   puzzle = box.awaited else panic("the box isn't waiting")
   number = puzzle.remix else panic("that isn't a remix")
-  app.verdicts[puzzle] = remix.judge(puzzle.stage, number)
+  app.add_verdict(puzzle, remix.judge(puzzle.stage, number))
   box_answers.enter(edit app, box.typed)
 }

@@ -10,8 +10,9 @@ with Fs, Disk, FileInfo, FileControl = FakeDisk.new()
 
 // Opens a remix of the first stage.
 fn open_remix(edit app: App, number: RemixNumber) {
-  :fair(stage) = remix.judge(0, number) else panic("it's unfair")
-  app.open_remix(Puzzle { stage: 0, remix: number }, stage)
+  puzzle = Puzzle { stage: 0, remix: number }
+  if not app.verdicts.has(puzzle) { app.add_verdict(puzzle, remix.judge(0, number)) }
+  app.open_remix(puzzle)
 }
 
 // One copy of the program.
