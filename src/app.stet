@@ -12,7 +12,17 @@ import ./unsaved { Unsaved }
 // A target's recorded run, which she can step through but not change.
 pub data Screening { star: Size, viewer: Editor }
 
-pub type Dialog = help | remix_box(RemixBox)
+// If she answers the question by playing on, it gives way to `return_to`.
+pub type Dialog = help | remix_box(RemixBox) | quit_question(return_to: Dialog?)
+
+// The remix that the box is waiting for, even if the question has interrupted that.
+pub fn Dialog.awaited(self) -> Puzzle? {
+  match self {
+    :help => none
+    :remix_box(box) => box.awaited
+    :quit_question(return_to) => return_to?.awaited()
+  }
+}
 
 pub type App {
   // One for each stage, and one for each remix that she has opened. The whole App is copied at
@@ -30,8 +40,6 @@ pub type App {
   pub readonly screening: Screening? = none,
   pub is_playing: Bool = false,
   pub dialog: Dialog? = none,
-  // The question hides any dialog, which comes back if she keeps playing.
-  pub is_asking_to_quit: Bool = false,
   pub readonly has_file: Bool = false,
   // The answer to the last key, if it needs one.
   pub notice: Text = "",

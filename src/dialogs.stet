@@ -1,33 +1,29 @@
-// The help page, and the question before a quit that would lose work.
+// Shows the dialog that's open. The help page and the question that q asks are laid out here.
 import extra/term_ui as ui
 import extra/tui
-import ./app { App }
+import ./app { App, Dialog }
 import ./box_view
 import ./game
+import ./keys
 import ./look
 
 pub fn show(edit app: App) {
-  if app.is_asking_to_quit { return show_quit_warning(edit app) }
   dialog = app.dialog else return
   match dialog {
     :help => show_help(edit app)
     :remix_box(box) => box_view.show(app, box)
+    :quit_question(return_to) => show_quit_question(edit app, return_to)
   }
 }
 
-// The key for quitting is next to those for the joystick, so it's easy to hit by mistake.
-pub fn quit_or_warn(edit app: App) {
-  if app.has_work() and not app.has_file { app.is_asking_to_quit = true } else { ui.quit() }
-}
-
-pub fn show_quit_warning(edit app: App) {
+fn show_quit_question(edit app: App, return_to: Dialog?) {
   ui.dialog("quit", "Quit and lose your scripts?", width: :fixed(56), gap: 1, () => {
     ui.text(
       "They're only kept if you start the program with a file's name, as in: attract demo.json"
     )
     if ui.is_pressed(:char('y'), help: "quit") { ui.quit() }
     if ui.is_pressed(:escape, help: "keep playing") or ui.is_pressed(:char('n')) {
-      app.is_asking_to_quit = false
+      app.dialog = return_to
     }
 
     ui.key_help()
@@ -67,9 +63,6 @@ fn show_help(edit app: App) {
       if ui.is_pressed(key) { app.dialog = none }
     }
 
-    if ui.is_pressed(:char('q')) {
-      app.dialog = none
-      quit_or_warn(edit app)
-    }
+    keys.handle_quit(edit app)  // Only the keys that are handled inside a dialog work.
   })
 }

@@ -1,10 +1,9 @@
 // What each key does.
 import extra/term_ui as ui
 import extra/tui { Key, Mods }
-import ./app { App }
+import ./app { App, Dialog }
 import ./box_keys
 import ./box_search
-import ./dialogs
 import ./game { Stick }
 import ./remix_box { RemixBox }
 import ./stages { stages }
@@ -26,8 +25,8 @@ fn is_pressed(edit app: App, key: Key, mods: Mods = :plain) -> Bool {
   true
 }
 
+// While a dialog is drawn, the library keeps these keys from working.
 pub fn handle(edit app: App) {
-  if app.is_asking_to_quit { return }
   box_keys.handle(edit app)
   box_search.continue_on_timer(edit app)
   handle_playback(edit app)
@@ -38,8 +37,15 @@ pub fn handle(edit app: App) {
   handle_quit(edit app)
 }
 
-pub fn handle_quit(edit app: App) {
-  if is_pressed(edit app, :char('q')) { dialogs.quit_or_warn(edit app) }
+// q is next to the joystick's keys, and easy to hit by mistake, so it asks before it loses work.
+// The question replaces any dialog. Only `return_to` comes back if she keeps playing.
+pub fn handle_quit(edit app: App, return_to: Dialog? = none) {
+  if not is_pressed(edit app, :char('q')) { return }
+  if app.has_work() and not app.has_file {
+    app.dialog = :quit_question(return_to)
+  } else {
+    ui.quit()
+  }
 }
 
 fn handle_playback(edit app: App) {

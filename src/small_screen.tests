@@ -91,6 +91,18 @@ test "on a small screen, q asks over whatever was open, and saying no brings tha
   }
 }
 
+test "a search waits behind the question, and goes on once she says no" {
+  var player = Player.new()
+  _ = player.press("wn9\r")
+  _ = player.resize((79, 24))
+  _ = player.press("q")
+  _ = player.resize((80, 24))
+  asking = player.wait(1s)
+  expect asking.contains("Quit and lose your scripts?") and player.app.verdicts.is_empty()
+  expect asking.contains("Wait, working out the targets of One Bad Apple #9")
+  expect player.enter("n").contains("One Bad Apple #9 ═")
+}
+
 test "on a small terminal, q and Ctrl-C end the program even from the box, and it saves"
     with scenarios {
   on_machine(() => {

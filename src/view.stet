@@ -2,7 +2,6 @@
 import extra/term_ui as ui
 import extra/tui { Frame, Style }
 import ./app { App }
-import ./box_search
 import ./cabinet
 import ./commentary
 import ./dialogs
@@ -37,13 +36,13 @@ pub fn show(edit app: App, size: (Int, Int)) {
 
 // She can't see what a key would do, so all she can do is quit. Playback and any dialog wait.
 fn show_too_small(edit app: App) {
-  keys.handle_quit(edit app)
+  keys.handle_quit(edit app, return_to: app.dialog)
   ui.canvas((edit frame) => {
     frame.put(0, 0, "Enlarge to {width}x{height},", look.strong)
     frame.put(0, 1, "or press q to quit.", look.plain)
   })
 
-  if app.is_asking_to_quit { dialogs.show_quit_warning(edit app) }
+  if app.dialog is some(:quit_question(_)) { dialogs.show(edit app) }
 }
 
 fn screen(app: App) -> Frame {
@@ -106,7 +105,7 @@ fn draw_header(edit frame: Frame, app: App) {
 
 fn status(app: App) -> Text {
   editor = app.shown()
-  if box_search.awaited(app) is some(puzzle) {
+  if app.dialog?.awaited() is some(puzzle) {
     return "Wait, working out the targets of {puzzle.name()}…"
   }
 
