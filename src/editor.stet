@@ -1,4 +1,5 @@
-// The player's script for one stage, her place in it, and her way back to earlier versions.
+// The player's script for one stage or remix, her place in it, and her way back to earlier
+// versions.
 import ./game { Stick, World }
 import ./replay { Replay }
 
@@ -166,18 +167,4 @@ fn Editor.load(edit self, version: Version) {
   if replay.score() > @best.score() { @best = replay }
   @replay = replay
   @cursor = version.cursor
-}
-
-// Undo brings back the script from before an edit, and redo the one from after it.
-pub fn undo_reverses_an_edit(take editor: Editor, change: Edit) -> Bool {
-  claim result
-
-  before = editor.replay.script
-  editor.apply(change)
-  after = editor.replay.script
-  after == before
-    or (editor.undo()
-      and editor.replay.script == before
-      and editor.redo()
-      and editor.replay.script == after)
 }

@@ -1,5 +1,5 @@
-// Keeps the player's scripts in a file. It holds no scores, which always come from playing a
-// script.
+// The file that keeps her scripts, and which remixes she has taken off her list: how it's read, and
+// what a save writes. It holds no scores, which always come from playing a script.
 import io
 import json { Json }
 import ./editor { Editor }

@@ -29,7 +29,7 @@ fn with_targets(name: Str, hint: Str, layout: Layout) -> Stage {
   var search = Search.new(layout)
   endings = search.endings()
   goals = [1, 2, 3].map(thirds => lowest_reaching(endings, thirds))
-  stage = Stage.from_scripts(name, hint, layout, goals.map(goal => search.script_for(goal)))
+  stage = Stage(name, hint, layout, goals.map(goal => search.script_for(goal)))
   for star, goal in goals {
     last = stage.targets[star].last_world()
     if goal != (Ending { score: last.score, is_flawless: last.is_flawless }) {

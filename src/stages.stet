@@ -1,4 +1,5 @@
-// The puzzles. No target score is written down here: each is whatever its recorded run scores.
+// A layout with its targets, and the eight original stages. src/remix.stet makes a `Stage` for each
+// remix. No target score is written down here: each is whatever its recorded run scores.
 import ./game { Bird, Layout, Stick }
 import ./replay { Replay }
 
@@ -11,16 +12,7 @@ pub type Stage {
 }
   claim every target in @targets { target.layout == @layout }
 
-fn Stage.new(name: Str, hint: Str, layout: Layout, recordings: [Str]) -> Stage {
-  var targets = List<Replay>()
-  for letters in recordings {
-    targets.push(Replay.from_letters(layout, letters) else panic("a recording doesn't fit {name}"))
-  }
-
-  Stage { name, hint, layout, targets }
-}
-
-pub fn Stage.from_scripts(name: Str, hint: Str, layout: Layout, scripts: [List<Stick>]) -> Stage {
+pub fn Stage.new(name: Str, hint: Str, layout: Layout, scripts: [List<Stick>]) -> Stage {
   claim result.layout == layout
 
   Stage { name, hint, layout, targets: scripts.map(script => Replay.new(layout, script)) }
@@ -42,20 +34,29 @@ pub proof fn targets_can_be_reached(stage: Stage, star: Size, attempt: Replay) {
   replay.same_script_same_score(attempt, stage.targets[star])
 }
 
+// The recordings are in the sticks' letters.
+fn original(name: Str, hint: Str, layout: Layout, recordings: [Str]) -> Stage {
+  scripts = recordings.map(letters => {
+    replay.script_from_letters(layout, letters) else panic("a recording doesn't fit {name}")
+  })
+
+  Stage(name, hint, layout, scripts)
+}
+
 pub const stages: List<Stage> = [
-  Stage(
+  original(
     "One Bad Apple",
     "Left alone, the drop draws 04, a rotten fruit. Hop, and the dust takes it.",
     Layout { seed: 36270, start: 4, drop_frames: [3] },
     ["...>....", "<<<.....", "^......."],
   ),
-  Stage(
+  original(
     "Dusty Boots",
     "Steps raise dust too, so it matters whether you walk before a drop or after.",
     Layout { seed: 20523, start: 4, drop_frames: [3, 7, 11] },
     [">>.>....<<<<>...", "^..^^>..<<<.>...", "^>>...^<<<<.<..."],
   ),
-  Stage(
+  original(
     "Early Bird",
     "The bird draws a number every second frame, and eats fruit that falls on it.",
     Layout {
@@ -66,13 +67,13 @@ pub const stages: List<Stage> = [
     },
     [".......<....>>.>....", "<<.........>^...>>..", "...>>.>^..^<^^^>>.>>"],
   ),
-  Stage(
+  original(
     "Windfall",
     "A hop catches a fruit one frame early, which leaves a frame for the next.",
     Layout { seed: 40017, start: 5, drop_frames: [3, 5, 10, 12, 17] },
     ["^<......<<............", "............<..>><<...", "^^.^^<^<<<..^<.>.>...."],
   ),
-  Stage(
+  original(
     "Boo!",
     "Hop right under the bird to startle it, and that frame uses an extra number.",
     Layout {
@@ -83,7 +84,7 @@ pub const stages: List<Stage> = [
     },
     ["<.......^>>.<.<>......", ">^.^^...>>.....<<..<<.", "^>.^>>>>^^<<<^<....>.."],
   ),
-  Stage(
+  original(
     "Fool's Gold",
     "The best fruit that you can get now may cost you a better one later.",
     Layout { seed: 61183, start: 7, drop_frames: [4, 8, 12, 16, 20, 24] },
@@ -93,7 +94,7 @@ pub const stages: List<Stage> = [
       "^^<<........>^>..<<<.<<.<>>>>",
     ],
   ),
-  Stage(
+  original(
     "Two in the Bush",
     "Two birds keep different beats. The numbers that you pass up steer them.",
     Layout {
@@ -108,7 +109,7 @@ pub const stages: List<Stage> = [
       "^>>.>^.^^>^><....^<.^<^.<....",
     ],
   ),
-  Stage(
+  original(
     "Saturday Night",
     "The arcade is packed. A perfect demo catches six golden fruits in nine drops.",
     Layout {

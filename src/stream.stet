@@ -2,7 +2,7 @@
 
 pub type Number = Int where 0 <= it <= 99
 
-// A bird is known by its position in the stage's list of birds.
+// A bird is known by its position among the layout's birds.
 pub type User = step_dust | hop_dust | startled_bird(Size) | wandering_bird(Size) | drop
 
 pub data Draw { number: Number, frame: Size, user: User }
