@@ -182,9 +182,9 @@ fn Progress.overrule(edit self, own: Work, puzzle: Puzzle, change: Change) {
 
 fn Progress.keep_later_time(edit self, own: Work, puzzle: Puzzle) {
   time = own.last_change(puzzle)
-  if time > @last_change(puzzle) and @stages.has(puzzle.name()) {
-    @changed_at[puzzle.name()] = time
-  }
+  if time <= @last_change(puzzle) { return }
+  name = puzzle.name()
+  if @stages.has(name) { @changed_at[name] = time }
 }
 
 // This is after any change that she or the file knows of, even if the clock has been set back.

@@ -23,7 +23,7 @@ pub fn Saver.open(path: Path) -> (App, Saver) {
 pub fn Saver.autosave(edit self, edit app: App) {
   if not app.is_saved() and ui.every("save", save_interval) {
     app.warning.clear()
-    @save(edit app) catch e { app.warning = "Not saved: {e}" }
+    @save(edit app, @work(app)) catch e { app.warning = "Not saved: {e}" }
   }
 }
 
@@ -34,16 +34,14 @@ pub fn Saver.save_at_end(edit self, edit app: App) {
   lacking = progress.lacking(@path, work)
   if app.is_saved() and lacking.is_empty() { return }
 
-  @save(edit app) catch e {
-    // The file may have changed meanwhile, and what this save put back may not last.
-    at_risk = lacking.union(progress.lacking(@path, work))
-    print_scripts(work, at_risk.union(Set.of(app.unsaved_changes().keys())))
+  @save(edit app, work) catch e {
+    @print_at_risk(app, lacking)
     fail e
   }
 }
 
-fn Saver.save(edit self, edit app: App) {
-  changed_at = progress.save(@path, @work(app), app.unsaved_changes()) catch e {
+fn Saver.save(edit self, edit app: App, take work: Work) {
+  changed_at = progress.save(@path, work, app.unsaved_changes()) catch e {
     app.mark_save_failed()
     fail e
   }
@@ -56,9 +54,13 @@ fn Saver.work(self, app: App) -> Work {
   Work { scripts: app.scripts(), taken_off: app.taken_off.value, changed_at: @changed_at.value }
 }
 
-// These are in the letters that she can type back in.
-fn print_scripts(work: Work, puzzles: Set<Puzzle>) {
-  for puzzle in puzzles.keys().sorted_by(puzzle => (puzzle.stage, puzzle.remix else 0)) {
+// Prints scripts in the letters that she can type back in. What the file `lacked` before the failed
+// save may not last even if it was put back, and the file may have lost more since.
+fn Saver.print_at_risk(self, app: App, lacked: Set<Puzzle>) {
+  work = @work(app)
+  unsaved = Set.of(app.unsaved_changes().keys())
+  at_risk = lacked.union(progress.lacking(@path, work)).union(unsaved)
+  for puzzle in at_risk.keys().sorted_by(puzzle => (puzzle.stage, puzzle.remix else 0)) {
     scripts = work.scripts[puzzle]
     mark = if work.taken_off.has(puzzle) { "  (off your list)" } else { "" }
     Console.print("{puzzle.name()}: script {scripts.current}  best {scripts.best}{mark}")

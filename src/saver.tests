@@ -54,7 +54,7 @@ test "after a save, the file has every script, whatever came before" (seed: u64)
       :save_on_failing_disk => {
         app.apply(:set(:right))
         Fs.failing_changes = [rng.below(8)]
-        saver.save(edit app) catch io.Error(_) {}
+        saver.save(edit app, saver.work(app)) catch io.Error(_) {}
         Fs.failing_changes = []
 
         // She may take back the edit that this was saving.
