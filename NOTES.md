@@ -54,7 +54,7 @@ These are the ones that neither SPEC.md nor README.md gives.
 ### Saving and quitting
 - The program reaches no file but the one that the command line names. A remix is saved there under its title, such as "Early Bird #7".
 - During play, nothing is written until a script changes or a remix is taken off her list. A failed save is tried again even if its edit has been undone.
-- A file that was removed or replaced lacks each stage and remix that isn't in it, any better best script, and any `x`. It doesn't lack a script that it has overruled. Nor does it lack an `x` if it records that she has put the remix back, or that an edit was saved later. To tell which came last, the file has the time of each remix's last saved edit or `x`.
+- A file that was removed or replaced lacks each stage and remix that isn't in it, any better best script, and any `x`. A script that a backup has overruled isn't lacking, so it isn't printed. Nor is an `x` lacking if the file records that she has put the remix back, or that an edit was saved later. To tell which came last, the file has the time of each remix's last saved edit or `x`.
 - If two copies share a file, a save only overrules the other's record of whether a remix is off if she has taken it off, or changed its script, in that copy since its last save. Taking it off doesn't replace a script that the other copy saved, and the other's box shows the change after a restart.
 - Ending by `q`, Ctrl-C or a signal makes the last save, with or without an edit. If there's nothing to save or put back, the state of the file doesn't affect the exit code.
 - If the last save fails, what's printed includes remixes that she hasn't opened. If the file is missing or unreadable, it's all her work. Each stage or remix is printed once, in order of stage and number, and marked if it's off her list. The exit code is 1 unless a signal ended the program.
